@@ -1,0 +1,49 @@
+// What the player has played. Her timing is kept as she played it, and isn't snapped to the beat.
+import ./pitch { Key, Step }
+
+// Time is counted in ticks, so that it doesn't depend on the tempo. A tick is a few milliseconds.
+pub const ticks_per_beat = 240
+
+// A key that was down from the tick `start` until just before `end`.
+pub data Press { key: Key, start: Int, end: Int } where 0 <= start < end
+
+// Like any voice, the player sings one note at a time.
+pub type Melody { pub readonly presses: List<Press> }
+  claim every later in 0..@presses.size {
+    every earlier in 0..later { @presses[earlier].end <= @presses[later].start }
+  }
+
+pub fn Melody.new() -> Melody { Melody { presses: [] } }
+
+// Returns the tick at which the last note ends.
+pub fn Melody.end(self) -> Int { @presses.last()?.end else 0 }
+
+// Forgets everything from the tick `at` on.
+pub fn Melody.cut(edit self, at: Int) {
+  claim every press in @presses { press.end <= at }
+  claim every i, press in old @presses {
+    if press.start < at {
+      @presses.get(i) == Press { ..press, end: min(press.end, at) }
+    } else {
+      i >= @presses.size
+    }
+  }
+
+  claim @presses.size <= old @presses.size
+
+  while @presses.last() is some(last) and last.start >= at { _ = @presses.pop() }
+  if @presses.size > 0 and @end() > at { @presses[@presses.size - 1].end = at }
+}
+
+// Makes `press` the last note. It takes over from whatever was sounding or still to come.
+pub fn Melody.play(edit self, press: Press) {
+  claim @presses.last() == press
+  claim every i, earlier in old @presses {
+    if earlier.start < press.start {
+      @presses.get(i) == Press { ..earlier, end: min(earlier.end, press.start) }
+    }
+  }
+
+  @cut(press.start)
+  @presses.push(press)
+}

@@ -1,0 +1,68 @@
+// What the player chooses: the tempo, the scale, and when and how each follower sings.
+import json { Json }
+import ./pitch { Key, Scale, Step, middle_key }
+
+pub const slowest_tempo = 40
+pub const fastest_tempo = 160
+pub const widest_gap = 8
+
+// In beats a minute.
+pub type Tempo = Int where slowest_tempo <= it <= fastest_tempo
+
+// How many beats each voice enters after the one before.
+pub type Gap = Int where 1 <= it <= widest_gap
+
+pub table Voice | label: Str | place: Int {
+  player        | "You"      | 0
+  jay           | "Jay"      | 1
+  martin        | "Martin"   | 2
+  finch         | "Finch"    | 3
+}
+
+pub const followers: List<Voice> = [:jay, :martin, :finch]
+
+pub table Shift | label: Str         | steps: Int {
+  octave_up     | "An octave higher" | 7
+  fifth_up      | "A fifth higher"   | 4
+  fourth_up     | "A fourth higher"  | 3
+  third_up      | "A third higher"   | 2
+  same          | "The same pitch"   | 0
+  third_down    | "A third lower"    | -2
+  fourth_down   | "A fourth lower"   | -3
+  fifth_down    | "A fifth lower"    | -4
+  octave_down   | "An octave lower"  | -7
+}
+
+Shift is Json
+
+pub data Transform { shift: Shift = :same, is_upside_down: Bool = false }
+Transform is Json
+
+// Upside down is a mirror at mi, which swaps do with sol and so leaves the home chord whole.
+// The shift comes after the mirror, so that "higher" always means higher.
+pub fn Transform.apply(self, key: Key) -> Step {
+  mirrored = if @is_upside_down { 2 * middle_key - key } else { key }
+  mirrored + @shift.steps
+}
+
+pub data Setup {
+  tempo: Tempo = 76,
+  gap: Gap = 4,
+  scale: Scale = :major,
+  jay: Transform = Transform {},
+  martin: Transform = Transform { shift: :octave_down },
+  finch: Transform = Transform { shift: :octave_up },
+}
+
+Setup is Json
+
+pub fn Setup.beats_behind(self, voice: Voice) -> Int { voice.place * @gap }
+
+pub fn Setup.transform(self, voice: Voice) -> Transform {
+  match voice {
+    :player => Transform {}
+    :jay => @jay
+    :martin => @martin
+    :finch => @finch
+  }
+}
