@@ -1,0 +1,31 @@
+// Says which beats a note belongs to, though nobody plays exactly on time.
+import ./canon { Note }
+import ./melody { ticks_per_beat }
+
+// A note that starts this early still counts as on the beat, and one that's let go this late
+// doesn't spill into it.
+pub const leeway = ticks_per_beat / 4
+
+// Returns the beat of a note that starts at `tick`. Beats are counted from 0.
+pub fn beat_of(tick: Int) -> Int { (tick + leeway).floor_div(ticks_per_beat) }
+
+// Returns the first tick that's too late to count as landing on `beat`.
+pub fn just_after(beat: Int) -> Int { beat * ticks_per_beat + leeway }
+
+// Returns the next beat that the player can still land on, which the keys are colored for.
+pub fn coming_beat(now: Int) -> Int {
+  claim just_after(result - 1) <= now < just_after(result)
+
+  (now - leeway).floor_div(ticks_per_beat) + 1
+}
+
+pub fn is_due(note: Note, beat: Int) -> Bool {
+  // However short a note is, it's due on any beat whose middle half it touches.
+  claim if note.start < beat * 240 + 180 and note.end > beat * 240 + 60 { result }
+
+  // So is a tap that's a little early or late.
+  claim if -60 <= note.start - beat * 240 <= 60 { result }
+
+  first = beat_of(note.start)
+  first == beat or (first < beat and note.end > just_after(beat))
+}
