@@ -1,0 +1,82 @@
+// What makes an ending. As when people sing a round, it ends on a signal: on the last beat each
+// voice holds whichever note it has reached, and then they all stop together.
+import ./beats { is_due, just_after }
+import ./canon { Note, part }
+import ./harmony { key_color }
+import ./melody { Melody, Press, ticks_per_beat }
+import ./pitch { Key, Step, degree, home_chord, is_in_home_chord }
+import ./setup { Setup, Voice }
+
+pub const longest_phrase = 16
+const last_chord_beats = 3
+
+// The silence between two notes of a phrase, without which a repeated note wouldn't be heard.
+const breath = ticks_per_beat / 8
+
+// A closing phrase for the player's voice, with a key or a rest for each beat.
+pub data Ending { first_beat: Size, phrase: List<Key?> }
+
+pub fn Ending.last_beat(self) -> Int { @first_beat + @phrase.size - 1 }
+
+// These two are the ticks at which the phrase starts and the last chord stops.
+pub fn Ending.start(self) -> Int { Int(@first_beat) * ticks_per_beat }
+pub fn Ending.close(self) -> Int { (@last_beat() + last_chord_beats) * ticks_per_beat }
+
+// Returns the melody with the phrase played after it.
+pub fn Ending.added_to(self, take melody: Melody) -> Melody {
+  for i, choice in @phrase {
+    key = choice else continue
+    start = @start() + i * ticks_per_beat
+    melody.play(Press { key, start, end: start + ticks_per_beat - breath })
+  }
+
+  melody
+}
+
+// Counts the notes of a part that its voice has reached by the last beat.
+fn Ending.count_reached(self, notes: [Note]) -> Int {
+  notes.find_where(note => note.start >= just_after(@last_beat())) else notes.size
+}
+
+// Returns a part as far as the last beat, with its final note held to the close.
+pub fn Ending.stop(self, notes: [Note]) -> List<Note> {
+  count = @count_reached(notes)
+  var reached: List<Note> = notes[..count]
+  if count > 0 { reached[count - 1].end = @close() }
+  reached
+}
+
+// Returns what a part holds in the last chord, or none if its voice is resting then.
+pub fn Ending.landing(self, notes: [Note]) -> Step? {
+  note = try notes[..@count_reached(notes)].last()
+  if is_due(note, @last_beat()) { note.step } else { none }
+}
+
+// Whether these are do, mi and sol, with none missing and nothing else.
+pub fn is_home_chord(steps: [Step]) -> Bool {
+  steps.all(is_in_home_chord) and home_chord.all(tone => steps.any(step => degree(step) == tone))
+}
+
+// `whole` is the melody with the phrase added.
+pub fn Ending.comes_home(self, setup: Setup, whole: Melody) -> Bool {
+  player = @landing(part(setup, whole, :player)) else return false
+  jay = @landing(part(setup, whole, :jay)) else return false
+  martin = @landing(part(setup, whole, :martin)) else return false
+  finch = @landing(part(setup, whole, :finch)) else return false
+  is_home_chord([player, jay, martin, finch])
+}
+
+// Whether the phrase keeps off the keys that would be colored harsh.
+pub fn Ending.is_gentle(self, setup: Setup, whole: Melody) -> Bool {
+  claim result == every i, choice in @phrase {
+    if choice is some(key) { key_color(setup, whole, key, @first_beat + i) != :harsh }
+  }
+
+  for i, choice in @phrase {
+    if choice is some(key) and key_color(setup, whole, key, @first_beat + i) == :harsh {
+      return false
+    }
+  }
+
+  true
+}

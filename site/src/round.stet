@@ -1,0 +1,90 @@
+// A whole round. Everything that the page sounds or draws comes from `Round.part`.
+import ./beats { just_after }
+import ./canon { Note, echoes }
+import ./ending { Ending, longest_phrase }
+import ./melody { Melody, Press }
+import ./pitch { degree }
+import ./setup { Setup, Voice }
+
+// The melody includes the closing phrase, if there is one.
+pub type Round {
+  pub readonly setup: Setup,
+  pub readonly melody: Melody,
+  pub readonly ending: Ending?,
+}
+  claim if @ending is some(ending) {
+    1 <= ending.phrase.size <= longest_phrase
+      and ending.comes_home(@setup, @melody)
+      and ending.is_gentle(@setup, @melody)
+  }
+
+pub fn Round.new(setup: Setup, take melody: Melody = Melody()) -> Round {
+  Round { setup, melody, ending: none }
+}
+
+// An ending only suits the notes and the setup that it was found for, so these three do nothing
+// while there is one.
+pub fn Round.play(edit self, press: Press) {
+  if @ending is none { @melody.play(press) }
+}
+
+pub fn Round.cut(edit self, at: Int) {
+  if @ending is none { @melody.cut(at) }
+}
+
+pub fn Round.arrange(edit self, setup: Setup) {
+  if @ending is none { @setup = setup }
+}
+
+// Accepts an ending only if it's a good one, so whatever proposes it needs no proof.
+pub fn Round.end_with(edit self, ending: Ending) -> Bool {
+  claim if result { @ending == ending and @setup == old @setup } else { identical(self, old self) }
+
+  if not 1 <= ending.phrase.size <= longest_phrase or ending.start() < @melody.end() {
+    return false
+  }
+
+  whole = ending.added_to(@melody)
+  if not ending.comes_home(@setup, whole) or not ending.is_gentle(@setup, whole) { return false }
+  @melody = whole
+  @ending = ending
+  true
+}
+
+pub fn Round.drop_ending(edit self) { @ending = none }
+
+pub fn Round.part(self, voice: Voice) -> List<Note> {
+  // A voice sings the player's notes in order. Only its note in the last chord changes length.
+  claim result.size <= @melody.presses.size
+  claim every i, note in result {
+    press = @melody.presses[i]
+    is_last_chord = @ending is not none and i == result.size - 1
+    echoes(note, press, @setup, voice)
+      and (is_last_chord or note.end - note.start == press.end - press.start)
+  }
+
+  // It leaves out only what would have come after the last beat.
+  claim every i in result.size..@melody.presses.size {
+    @ending is some(ending)
+      and canon.sung(@setup, @melody.presses[i], voice).start >= just_after(ending.last_beat())
+  }
+
+  notes = canon.part(@setup, @melody, voice)
+  if @ending is some(ending) { ending.stop(notes) } else { notes }
+}
+
+// Every voice is on do, mi or sol by the last beat, and they all stop at the same moment.
+pub proof fn everyone_rests_at_home(round: Round, ending: Ending, voice: Voice) {
+  require round.ending == ending
+  claim round.part(voice).last() is some(note)
+    and degree(note.step) is 0 | 2 | 4
+    and note.start < just_after(ending.last_beat())
+    and note.end == ending.close()
+}
+
+pub proof fn the_last_chord_is_whole(round: Round, tone: Int) {
+  require round.ending is not none and tone is 0 | 2 | 4
+  claim any voice: Voice {
+    round.part(voice).last() is some(note) and degree(note.step) == tone
+  }
+}
