@@ -1,0 +1,61 @@
+import ./setup { Setup }
+import ./tunes { Gesture, ragged_tune, tune }
+
+// Asks the round itself about every phrase that has notes only where the last chord needs them.
+fn has_ending(round: Round, first_beat: Size) -> Bool {
+  for length in 1..=16 {
+    blank = Ending { first_beat, phrase: List.filled(length, none) }
+    if can_complete(round, blank, length - 1, 0) { return true }
+  }
+
+  false
+}
+
+fn can_complete(take round: Round, take ending: Ending, position: Int, place: Int) -> Bool {
+  if position < 0 or place == 4 { return round.end_with(ending) }
+  for key in -3..=7 {
+    if degree(round.setup.transform(Voice.all[place]).apply(key)) is not 0 | 2 | 4 { continue }
+    ending.phrase[position] = key
+    if can_complete(round, ending, position - round.setup.gap, place + 1) { return true }
+  }
+
+  false
+}
+
+test "the search finds an ending that the round accepts, unless there's none" (
+  setup: Setup,
+  gestures: List<Gesture>,
+  pause: u8,
+) {
+  set_time_limit(120s)
+  var round = Round(setup, melody: ragged_tune(gestures))
+  now = round.melody.end() + pause
+  if find_ending(round, now) is some(ending) {
+    expect now < ending.start() <= now + 300
+    expect round.end_with(ending)
+  } else {
+    expect not has_ending(round, beat_of(now) + 1)
+  }
+}
+
+test "given room, the phrase has no rests and ends on do, over do in the bass" {
+  var round = Round(Setup { gap: each(1, 2, 3, 4) }, melody: tune([0, 1, 2, 0, 2, 3, 4, 4]))
+  ending = find_ending(round, 1900) else panic("there's an ending")
+  expect round.end_with(ending)
+  expect ending.phrase.size >= 4 and not ending.phrase.has(none)
+  expect round.part(:player).last().map(note => degree(note.step)) == 0
+  expect round.part(:martin).last().map(note => degree(note.step)) == 0
+}
+
+test "there's no ending while the last follower has only re to sing" {
+  round = Round(Setup { gap: 8 }, melody: tune(List.filled(30, 1)))
+  expect find_ending(round, 30 * 240) is none
+}
+
+test "the search finds the one beat on which two distant followers pass through the chord" {
+  var keys: List<Key> = List.filled(24, 1)
+  keys[15] = 4
+  keys[23] = 2
+  ending = find_ending(Round(Setup { gap: 8 }, melody: tune(keys)), 24 * 240 - 20)
+  expect ending?.last_beat() == 15 + 24
+}
