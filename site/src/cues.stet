@@ -1,0 +1,31 @@
+// Turns a part into the starts and stops that a synthesizer needs, a stretch of time at a time.
+import ./canon { Note }
+import ./pitch { Step }
+
+// At the tick `at`, a voice starts to sing `step`, or stops if that's none.
+pub data Cue { at: Int, step: Step? }
+
+// Returns the cues from the tick `from` until just before `to`.
+pub fn cues_between(notes: [Note], from: Int, to: Int) -> List<Cue> {
+  claim every note in notes {
+    if from <= note.start < to { result.has(Cue { at: note.start, step: note.step }) }
+  }
+
+  claim every note in notes {
+    if from <= note.end < to { result.has(Cue { at: note.end, step: none }) }
+  }
+
+  claim every cue in result { from <= cue.at < to }
+
+  var cues = List<Cue>()
+  for note in notes {
+    if from <= note.start < to { cues.push(Cue { at: note.start, step: note.step }) }
+    if from <= note.end < to { cues.push(Cue { at: note.end, step: none }) }
+  }
+
+  cues
+}
+
+pub fn sounding(notes: [Note], at: Int) -> Step? {
+  notes.last_where(note => note.start <= at < note.end)?.step
+}
