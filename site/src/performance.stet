@@ -1,0 +1,85 @@
+// A round as it's being played: how far it has got, which key is down, and which sounds have been
+// sent to the synthesizer already.
+import ./cues { Cue, cues_between, sounding }
+import ./melody { Press, ticks_per_beat }
+import ./pitch { Key, Step }
+import ./round { Round }
+import ./setup { Voice }
+
+// Sounds are sent this far ahead, so that a slow frame doesn't upset the rhythm. It has to be less
+// than a beat, or a follower one beat behind would need notes that haven't been played yet.
+const lookahead = ticks_per_beat * 3 / 4
+
+pub type Sound = voice(voice: Voice, cue: Cue) | click(beat: Int)
+
+pub type Performance {
+  pub readonly round: Round,
+  pub readonly now: Size = 0,
+  held: Press? = none,
+  sent_until: Size = 0,
+}
+
+pub fn Performance.new(take round: Round) -> Performance { Performance { round } }
+
+pub fn Performance.held_key(self) -> Key? { @held?.key }
+
+pub fn Performance.press(edit self, key: Key) {
+  if @round.ending is not none { return }
+
+  // A press takes a tick, so that keys which are struck together each get a note.
+  press = Press { key, start: @now, end: @now + 1 }
+  @now += 1
+  @held = press
+  @round.play(press)
+}
+
+pub fn Performance.release(edit self) { @held = none }
+
+// Time never runs past the sounds that have been sent. So if the page stalls, the round is late,
+// but no note is skipped.
+pub fn Performance.advance_to(edit self, tick: Int) {
+  @now = max(@now, min(tick, @sent_until))
+  if @held is some(press) { @round.play(Press { ..press, end: @now }) }
+}
+
+// Returns the sounds that have come within reach since the last call.
+pub fn Performance.next_sounds(edit self) -> List<Sound> {
+  (from, to) = (@sent_until, @now + lookahead)
+  @sent_until = to
+
+  var sounds = List<Sound>()
+  for beat in from.ceil_div(ticks_per_beat)..to.ceil_div(ticks_per_beat) {
+    sounds.push(:click(beat))
+  }
+
+  for voice in Voice.all {
+    for cue in cues_between(@round.part(voice), from, to) { sounds.push(:voice(voice, cue)) }
+  }
+
+  sounds
+}
+
+// Returns what a synthesizer that has been hushed needs, to pick up from the present moment.
+pub fn Performance.fresh_sounds(edit self) -> List<Sound> {
+  var sounds = List<Sound>()
+  for voice in Voice.all {
+    if @round.part(voice).last_where(note => note.start < @now < note.end) is some(note) {
+      sounds.push(:voice(voice, Cue { at: @now, step: note.step }))
+    }
+  }
+
+  @sent_until = @now
+  sounds.append(@next_sounds())
+
+  // A held note is written as ending now, so this has to come after the cue for that.
+  if @held is some(press) {
+    sounds.push(:voice(:player, Cue { at: @now, step: press.key }))
+  }
+
+  sounds
+}
+
+pub fn Performance.singing(self, voice: Voice) -> Step? {
+  if voice == :player and @held is some(press) { return press.key }
+  sounding(@round.part(voice), @now)
+}

@@ -1,0 +1,64 @@
+import ./setup { Setup }
+
+type Move = press(Key) | release | wait(u8) | stall
+
+fn cues_of(sounds: [Sound], voice: Voice) -> List<Cue> {
+  sounds.filter_map(sound => if sound is :voice(singer, cue) and singer == voice {
+    some(cue)
+  } else {
+    none
+  })
+}
+
+test "whatever is played, and however the frames fall, each follower is sent all of it once" (
+  setup: Setup,
+  moves: List<Move>,
+) {
+  var performance = Performance(Round(setup))
+  var sounds = performance.fresh_sounds(), played = List<(Key, Int)>()
+  for move in moves + [Move.release] + List.filled(33, Move.stall) {
+    match move {
+      :press(key) => {
+        played.push((key, performance.now))
+        performance.press(key)
+      }
+      :release => performance.release()
+      :wait(ticks) => performance.advance_to(performance.now + ticks)
+      :stall => performance.advance_to(performance.now + 100_000)
+    }
+
+    sounds.append(performance.next_sounds())
+  }
+
+  expect performance.round.melody.presses.map(press => (press.key, press.start)) == played
+  for voice in [Voice.jay, Voice.martin, Voice.finch] {
+    expect cues_of(sounds, voice) == cues_between(performance.round.part(voice), 0, 1 << 40)
+  }
+}
+
+test "a note lasts from its press until its release" {
+  var performance = Performance(Round(Setup {}))
+  _ = performance.fresh_sounds()
+  performance.advance_to(20)
+  performance.press(3)
+  performance.advance_to(90)
+  expect performance.singing(:player) == 3
+  performance.release()
+  performance.advance_to(150)
+  expect performance.singing(:player) is none
+  expect performance.round.melody.presses == [Press { key: 3, start: 20, end: 90 }]
+}
+
+test "after a hush, the voices pick up the notes that they were in the middle of" {
+  var performance = Performance(Round(Setup { gap: 1 }))
+  performance.press(3)
+  for tick in [150, 300] {
+    _ = performance.next_sounds()
+    performance.advance_to(tick)
+  }
+
+  sounds = performance.fresh_sounds()
+  expect cues_of(sounds, :player).last() == Cue { at: 300, step: 3 }
+  expect cues_of(sounds, :jay) == [Cue { at: 300, step: 3 }]
+  expect cues_of(sounds, :martin).is_empty()
+}
