@@ -1,5 +1,6 @@
 // What the player chooses: the tempo, the scale, and when and how each follower sings.
 import json { Json }
+import ./melody { ticks_per_beat }
 import ./pitch { Key, Scale, Step, middle_key }
 
 pub const slowest_tempo = 40
@@ -46,7 +47,7 @@ pub fn Transform.apply(self, key: Key) -> Step {
 }
 
 pub data Setup {
-  tempo: Tempo = 76,
+  tempo: Tempo = 80,
   gap: Gap = 4,
   scale: Scale = :major,
   jay: Transform = Transform {},
@@ -65,4 +66,10 @@ pub fn Setup.transform(self, voice: Voice) -> Transform {
     :martin => @martin
     :finch => @finch
   }
+}
+
+pub fn Setup.seconds(self, ticks: Int) -> F64 { F64(ticks) * 60.0 / F64(@tempo * ticks_per_beat) }
+
+pub fn Setup.ticks(self, seconds: F64) -> Int {
+  (seconds / @seconds(1)).round().to_int() else panic("a clock's time is finite")
 }

@@ -1,0 +1,54 @@
+// Plays the Speaker's sounds through the browser's Web Audio, if it has that.
+import browser
+import ./setup { Voice }
+import ./speaker { Speaker, seconds_now }
+import ./synth { Synth }
+
+data Audio { context: AudioContext, synth: Synth }
+
+// A browser allows sound only after a click or a key press, so this is made for the first note.
+var audio: Audio? = none
+
+pub data BrowserSpeaker {}
+
+pub BrowserSpeaker is Speaker {
+  fn sing(self, voice: Voice, pitch: Int?, at: F64) {
+    output = start_audio() else return
+    output.synth.sing(voice, pitch, audio_time(output.context, at))
+  }
+
+  fn click(self, is_strong: Bool, at: F64) {
+    output = start_audio() else return
+    output.synth.click(is_strong, audio_time(output.context, at))
+  }
+
+  fn hush(self) { hush_audio() }
+}
+
+fn hush_audio() {
+  if @audio is some(audio) { audio.synth.hush() }
+}
+
+fn start_audio() -> Audio? {
+  if @audio is none and window.supports("AudioContext") {
+    context = AudioContext()
+    @audio = Audio { context, synth: Synth(context) }
+  }
+
+  if @audio is some(audio) and audio.context.state != :running { wake(audio.context) }
+  @audio
+}
+
+// A touch doesn't unlock sound until the finger lifts, so the first try may never be answered.
+action wake(context: AudioContext) {
+  restart if running
+
+  await context.resume()
+}
+
+// A sound is sent early by as long as it takes to reach the ear, so that it keeps time with the
+// picture and with the player, even through wireless headphones.
+fn audio_time(context: AudioContext, at: F64) -> F64 {
+  latency = if context.supports("outputLatency") { context.output_latency } else { 0.0 }
+  context.current_time + max(0.0, at - seconds_now() - latency)
+}

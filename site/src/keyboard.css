@@ -1,0 +1,46 @@
+.keyboard {
+  display: grid;
+  grid-template-columns: repeat(11, minmax(0, 1fr));
+  gap: clamp(2px, 0.7vw, 10px);
+  touch-action: none;
+  user-select: none;
+  -webkit-user-select: none;
+}
+
+/* The three colors differ in brightness and in the shape of their lamp, and not only in hue. */
+.key {
+  display: flex;
+  flex-direction: column;
+  align-items: center;
+  gap: 4px;
+  min-width: 0;
+  height: clamp(7.5rem, 18vh, 10.5rem);
+  padding: 14px 0 10px;
+  border-radius: 6px 6px 16px 16px;
+  background-color: #2c2950;
+  background-image: linear-gradient(#ffffff26, transparent 45%, #00000026);
+  color: #cfcaea;
+  cursor: pointer;
+  transition: background-color 110ms, color 110ms, box-shadow 110ms, translate 50ms;
+}
+
+.key.sweet { background-color: var(--sweet); color: #08301f; box-shadow: 0 0 26px #7ee8b455 }
+.key.tense { background-color: var(--tense); color: #241500 }
+.key.harsh { background-color: var(--harsh); color: #ffb3b8 }
+.key.down { background-color: var(--player); color: #2b2140; box-shadow: 0 0 36px #fff1d099; translate: 0 4px }
+
+.lamp { width: 14px; height: 14px; flex: none; background: currentColor; clip-path: circle(15%) }
+.sweet .lamp { clip-path: circle(45%) }
+.tense .lamp { clip-path: polygon(50% 5%, 100% 95%, 0 95%) }
+.harsh .lamp {
+  clip-path: polygon(18% 0, 50% 32%, 82% 0, 100% 18%, 68% 50%, 100% 82%, 82% 100%, 50% 68%, 18% 100%, 0 82%, 32% 50%, 0 18%);
+}
+
+.color { font-size: clamp(0.58rem, 1.5vw, 0.78rem) }
+.syllable { margin-top: auto; font: italic 600 clamp(1rem, 2.6vw, 1.7rem) / 1.1 var(--font-heading) }
+
+kbd { min-width: 1.6em; border: 1px solid; background: none; box-shadow: none; color: inherit; opacity: 0.8; text-align: center }
+
+@media (hover: none) {
+  kbd { display: none }
+}

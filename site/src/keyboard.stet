@@ -1,0 +1,68 @@
+// The keys, colored for the coming beat, and the three ways to play them.
+import ./beats { coming_beat }
+import ./harmony { Color, key_color }
+import ./pitch { Key, highest_key, lowest_key }
+import ./session
+
+// The computer's home row, from the lowest key to the highest. A key is found by its `code`, which
+// is its position, so that the row is in order on any layout.
+data Letter { code: Text, label: Text }
+
+const home_row: List<Letter> = "A S D F G H J K L".words()
+    .map(label => Letter { code: "Key{label}", label })
+  + [Letter { code: "Semicolon", label: ";" }, Letter { code: "Quote", label: "'" }]
+
+live beat = coming_beat(session.now)
+
+fn key_for(event: KeyEvent) -> Key? {
+  Key.of(lowest_key + try home_row.find_where(letter => letter.code == event.code))
+}
+
+pub fn key_down(event: KeyEvent) {
+  if event.ctrl or event.alt or event.meta { return }
+  key = key_for(event) else return
+  event.prevent_default()
+  if not event.repeat { session.press(key) }
+}
+
+pub fn key_up(event: KeyEvent) {
+  if key_for(event) is some(key) { session.release(key) }
+}
+
+// A screen reader or the Enter key clicks a button without holding it down.
+action tap(key: Key) {
+  restart if running
+
+  session.press(key)
+  await sleep(300ms)
+  session.release(key)
+}
+
+pub view Keyboard() {
+  <div class="keyboard" role="group" aria-label="Keys">
+    for key in lowest_key..=highest_key { <KeyButton note={key}/> }
+  </div>
+}
+
+view KeyButton(note: Key) {
+  live color = key_color(session.setup, session.performance.round.melody, note, @beat)
+
+  <button
+    class="plain key {@color.name}"
+    class.down={session.performance.singing(:player) == note}
+    aria-label={session.setup.scale.key_name(note)}
+    aria-describedby="color-{note - lowest_key}"
+    on.pointerdown={if event.button == 0 { session.press(note) }}
+    // With this handler, the key hears its release even if the pointer has slid off it.
+    on.pointermove={}
+    on.pointerup={session.release(note)}
+    on.pointercancel={session.release(note)}
+    on.contextmenu.prevent={}
+    on.click={if event.click_count == 0 { tap(note) }}
+  >
+    <span class="lamp"></span>
+    <span class="color" id="color-{note - lowest_key}">{@color.name}</span>
+    <span class="syllable">{session.setup.scale.syllable(note)}</span>
+    <kbd>{home_row[note - lowest_key].label}</kbd>
+  </button>
+}
