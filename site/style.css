@@ -16,7 +16,7 @@
   --finch: #ff94c2;
 }
 
-body { background: #100f24 }
+:root, .dark { --background: #100f24; --card: #1b1938; --popover: #1b1938; --muted-foreground: #aaa5cc }
 
 main {
   display: flex;
@@ -31,3 +31,8 @@ main {
 
 main > header { display: flex; flex-wrap: wrap; align-items: baseline; gap: 0 18px }
 h1 { color: var(--player); font: italic 600 clamp(1.35rem, 3vw, 1.9rem) / 1.2 var(--font-heading) }
+
+.player { color: var(--player) }
+.jay { color: var(--jay) }
+.martin { color: var(--martin) }
+.finch { color: var(--finch) }

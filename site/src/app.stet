@@ -1,5 +1,7 @@
 import ./browser_speaker { BrowserSpeaker }
+import ./choices { Choices }
 import ./keyboard { Keyboard }
+import ./score { Score }
 import ./speaker { Speaker }
 
 with Speaker = BrowserSpeaker {}
@@ -10,6 +12,8 @@ view Page() {
       <h1>"A Round With Yourself"</h1>
       <p class="muted">"Play a tune, and three birds sing it after you."</p>
     </header>
+    <Score/>
     <Keyboard/>
+    <Choices/>
   </main>
 }

@@ -4,7 +4,7 @@ import ./cues { Cue, cues_between, sounding }
 import ./melody { Press, ticks_per_beat }
 import ./pitch { Key, Step }
 import ./round { Round }
-import ./setup { Voice }
+import ./setup { Setup, Voice }
 
 // Sounds are sent this far ahead, so that a slow frame doesn't upset the rhythm. It has to be less
 // than a beat, or a follower one beat behind would need notes that haven't been played yet.
@@ -34,6 +34,8 @@ pub fn Performance.press(edit self, key: Key) {
 }
 
 pub fn Performance.release(edit self) { @held = none }
+
+pub fn Performance.arrange(edit self, setup: Setup) { @round.arrange(setup) }
 
 // Time never runs past the sounds that have been sent. So if the page stalls, the round is late,
 // but no note is skipped.

@@ -1,5 +1,3 @@
-import ./setup { Setup }
-
 type Move = press(Key) | release | wait(u8) | stall
 
 fn cues_of(sounds: [Sound], voice: Voice) -> List<Cue> {

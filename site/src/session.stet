@@ -2,6 +2,7 @@
 import ./melody { ticks_per_beat }
 import ./performance { Performance, Sound }
 import ./pitch { Key }
+import ./preferences
 import ./round { Round }
 import ./setup { Setup }
 import ./speaker { Speaker, seconds_now }
@@ -9,7 +10,7 @@ import ./speaker { Speaker, seconds_now }
 pub type Phase = ready | playing | paused
 
 pub var phase = Phase.ready
-pub var performance = Performance(Round(Setup {}))
+pub var performance = Performance(Round(preferences.last_setup))
 
 // When tick 0 would have been, had the round always run at its present tempo with no pauses.
 var origin = 0.0
@@ -49,6 +50,13 @@ pub fn resume() {
   resend()
 }
 
+pub fn arrange(chosen: Setup) {
+  catch_up()
+  @performance.arrange(chosen)
+  resend()
+  preferences.remember(chosen)
+}
+
 // Sounds are sent ahead of time, so they have to be sent again when what's coming changes.
 fn resend() {
   if @phase != :playing { return }
@@ -75,6 +83,7 @@ fn send(sounds: [Sound]) {
         Speaker.sing(voice, pitch, @origin + @setup.seconds(cue.at))
       }
       :click(beat) => {
+        if not preferences.has_metronome { continue }
         Speaker.click(beat % @setup.gap == 0, @origin + @setup.seconds(beat * ticks_per_beat))
       }
     }

@@ -68,6 +68,15 @@ pub fn Setup.transform(self, voice: Voice) -> Transform {
   }
 }
 
+pub fn Setup.with_transform(self, voice: Voice, transform: Transform) -> Setup {
+  match voice {
+    :player => self
+    :jay => Setup { ..self, jay: transform }
+    :martin => Setup { ..self, martin: transform }
+    :finch => Setup { ..self, finch: transform }
+  }
+}
+
 pub fn Setup.seconds(self, ticks: Int) -> F64 { F64(ticks) * 60.0 / F64(@tempo * ticks_per_beat) }
 
 pub fn Setup.ticks(self, seconds: F64) -> Int {

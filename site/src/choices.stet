@@ -1,0 +1,90 @@
+// The controls for the setup. They work while the round is going, until it has an ending.
+import ./bird { Bird }
+import ./pitch { Scale }
+import ./preferences
+import ./session { arrange }
+import ./setup {
+  Setup, Shift, Transform, Voice, fastest_tempo, followers, slowest_tempo, widest_gap,
+}
+
+live chosen = session.setup
+
+pub view Choices() {
+  <fieldset
+    class="choices"
+    aria-label="Setup"
+    disabled={session.performance.round.ending is not none}
+  >
+    <Pace/>
+    for voice in followers { <Follower voice={voice}/> }
+  </fieldset>
+}
+
+view Pace() {
+  <div class="panel pace">
+    <label for="tempo">"Tempo"</label>
+    <input
+      id="tempo"
+      type="range"
+      min={slowest_tempo}
+      max={fastest_tempo}
+      value={@chosen.tempo}
+      on.input={arrange(Setup { ..@chosen, tempo: value })}
+    />
+    <span class="amount">"{@chosen.tempo} a minute"</span>
+
+    <label for="gap">"Voices enter"</label>
+    <input
+      id="gap"
+      type="range"
+      min="1"
+      max={widest_gap}
+      value={@chosen.gap}
+      on.input={arrange(Setup { ..@chosen, gap: value })}
+    />
+    <span class="amount">"{@chosen.gap.with_noun("beat", "beats")} apart"</span>
+
+    <label for="scale">"Scale"</label>
+    <select id="scale" value={@chosen.scale} on.change={arrange(Setup { ..@chosen, scale: value })}>
+      for scale in Scale.all { <option value={scale.name}>{scale.label}</option> }
+    </select>
+    <label>
+      <input
+        type="checkbox"
+        checked={preferences.has_metronome}
+        on.change={preferences.set_metronome(checked)}
+      />
+      "Metronome"
+    </label>
+  </div>
+}
+
+view Follower(voice: Voice) {
+  live transform = @chosen.transform(voice)
+
+  fn change(wanted: Transform) { arrange(@chosen.with_transform(voice, wanted)) }
+
+  <div class="panel follower" role="group" aria-label={voice.label}>
+    <div class="who {voice.name}">
+      <span class="portrait" class.hanging={@transform.is_upside_down}><Bird/></span>
+      <h2>{voice.label}</h2>
+      <span class="amount">"{@chosen.beats_behind(voice).with_noun("beat", "beats")} behind"</span>
+    </div>
+    <select
+      aria-label="{voice.label}'s pitch"
+      value={@transform.shift}
+      on.change={change(Transform { ..@transform, shift: value })}
+    >
+      for shift in Shift.all { <option value={shift.name}>{shift.label}</option> }
+    </select>
+    <label>
+      <input
+        type="checkbox"
+        role="switch"
+        checked={@transform.is_upside_down}
+        on.change={change(Transform { ..@transform, is_upside_down: checked })}
+      />
+      "Upside down"
+    </label>
+  </div>
+}

@@ -1,0 +1,65 @@
+import test_tabs { css, in_row, open_tab, wait }
+import ./player { SilentSpeaker, beat, colors, heard, play }
+import ./speaker { Speaker }
+
+with test_tabs, Speaker = SilentSpeaker {}
+
+test "the followers sing as they were set up to" {
+  tab = open_tab("/")
+  tab.type("Tempo", "120")
+  tab.type("Voices enter", "3")
+  tab.type("Scale", "Minor")
+  tab.type("Jay's pitch", "A fifth higher")
+  tab.click(in_row("Martin", "Upside down"))
+  tab.type("Finch's pitch", "A third lower")
+  expect tab.texts(css(".amount"))
+    == ["120 a minute", "3 beats apart", "3 beats behind", "6 beats behind", "9 beats behind"]
+
+  // Re becomes le, a low fa and a low te.
+  play(tab, "g")
+  wait(6s)
+  expect heard(:jay) == ["68 at 1.50", "stop at 2.00"]
+  expect heard(:martin) == ["53 at 3.00", "stop at 3.50"]
+  expect heard(:finch) == ["58 at 4.50", "stop at 5.00"]
+}
+
+test "a change in mid-round recolors the keys at once, and changes what's sung" {
+  tab = open_tab("/")
+  play(tab, "f")
+  wait(beat * 2 + beat / 2)
+  expect colors(tab) == "sweet tense sweet sweet sweet sweet harsh"
+  hushes = Speaker.hush.calls.size
+  tab.type("Jay's pitch", "A fourth higher")
+  expect colors(tab) == "sweet sweet harsh sweet tense sweet harsh"
+
+  // The do had been sent already, so it has to be taken back.
+  expect Speaker.hush.calls.size == hushes + 1
+  expect heard(:jay) == ["60 at 3.00", "65 at 3.00"]
+}
+
+test "a change of tempo carries on from the same beat" {
+  tab = open_tab("/")
+  play(tab, "f g")
+  tab.type("Tempo", "160")
+  wait(1s)
+  expect heard(:jay)[..2] == ["60 at 2.25", "stop at 2.50"]
+}
+
+test "the metronome stresses each entry's beat, and can be turned off" {
+  tab = open_tab("/")
+  tab.type("Voices enter", "3")
+  play(tab, "f g h")
+  tab.click("Metronome")
+  wait(beat * 4)
+  clicks = Speaker.click.calls
+  expect clicks.map(call => call.args.is_strong) == [true, false, false, true]
+  expect (clicks[3].args.at - clicks[0].args.at).to_fixed(2) == "2.25"
+}
+
+test "the setup is remembered" {
+  tab = open_tab("/")
+  tab.type("Voices enter", "1")
+  tab.click(in_row("Finch", "Upside down"))
+  tab.reload()
+  expect tab.is_visible("1 beat apart") and tab.is_checked(in_row("Finch", "Upside down"))
+}

@@ -1,0 +1,56 @@
+.sky {
+  --bird-size: clamp(26px, 3.2vw, 42px);
+  --note-width: clamp(5px, 0.7vw, 9px);
+
+  position: relative;
+  flex: 1;
+  min-height: 15rem;
+  max-height: 36rem;
+  overflow: hidden;
+  border-radius: 18px;
+  background:
+    radial-gradient(circle at 30% 20%, #fff9 0.6px, transparent 1.4px) 0 0 / 173px 131px,
+    radial-gradient(circle at 70% 60%, #fff6 0.5px, transparent 1.2px) 0 0 / 229px 97px,
+    radial-gradient(ellipse 55% 60% at 33% 108%, #e0806a66, transparent),
+    linear-gradient(#15163a, #262056 55%, #472a62);
+}
+
+.hills { position: absolute; bottom: 0; width: 100%; height: 16%; fill: #16123380 }
+.staff { position: absolute; inset: calc(var(--bird-size) - 2px) 0 }
+
+/* The notes stop short of the wires' labels. */
+.notes { position: absolute; width: 100%; height: 100%; overflow: visible; clip-path: inset(-50% 0 -50% 38px) }
+.notes * { vector-effect: non-scaling-stroke }
+
+.wire { position: absolute; inset-inline: 38px 0; border-top: 1px solid #ffffff12; color: #a9a3d0 }
+.wire.home { border-color: #ffffff38; color: #e6e2ff }
+.wire span { position: absolute; left: -26px; font: italic 0.75rem / 0 var(--font-heading) }
+
+.beat { stroke: #ffffff0a }
+.beat.strong { stroke: #ffffff20 }
+.coming { fill: #ffffff0f }
+.now { stroke: #fff1d088; stroke-width: 1.5 }
+
+/* Each part is nudged a little, so that two voices on one note both show. */
+.part { transform: translateY(calc(var(--nudge) * 1px)) }
+.player { --nudge: 0 }
+.jay { --nudge: 0.9 }
+.martin { --nudge: -0.9 }
+.finch { --nudge: -0.45 }
+
+.slurs { fill: none; stroke: currentColor; stroke-width: 1.5; opacity: 0.35 }
+.note { stroke: currentColor; stroke-width: var(--note-width); stroke-linecap: round; opacity: 0.9 }
+.note.sung { opacity: 0.4 }
+.playing .note.sounding { stroke-width: calc(var(--note-width) * 1.4); opacity: 1 }
+
+.perch {
+  position: absolute;
+  transform-origin: 50% 105%;
+  transition: top 110ms ease-out, translate 160ms, scale 300ms;
+}
+
+.perch.hanging { scale: 1 -1 }
+
+@media (prefers-reduced-motion: reduce) {
+  .perch { transition: none }
+}

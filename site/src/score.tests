@@ -1,0 +1,33 @@
+import test_tabs { BrowserTab, css, open_tab, wait }
+import ./player { beat, play }
+
+// These use the real speaker, so they also show that Web Audio accepts what it's sent.
+with test_tabs
+
+// Reads a note back off the drawing, whose 24 steps run from 14 at the top to -10 at the bottom.
+fn drawn(tab: BrowserTab, voice: Voice, number: Int) -> Text {
+  note = css(".part.{voice.name} .note:nth-of-type({number})")
+  [start, end, y] = ["x1", "x2", "y1"].filter_map(name => tab.attribute(note, name)?.to_float())
+    else panic("a note has its coordinates")
+  "{(14.0 - y * 0.24).round().to_int() else 99} from {start.to_fixed(0)} to {end.to_fixed(0)}"
+}
+
+test "the score shows each voice's notes at their pitch and time" {
+  tab = open_tab("/")
+  play(tab, "f k")
+  expect tab.count(css(".note")) == 8
+  expect drawn(tab, :player, 1) == "0 from 0 to 160"
+  expect drawn(tab, :player, 2) == "4 from 240 to 400"
+  expect drawn(tab, :jay, 2) == "4 from 1200 to 1360"
+  expect drawn(tab, :martin, 2) == "-3 from 2160 to 2320"
+  expect drawn(tab, :finch, 2) == "11 from 3120 to 3280"
+}
+
+test "a bird sings only during its own notes, and the coming beat is marked" {
+  tab = open_tab("/")
+  play(tab, "f")
+  expect tab.count(css(".perch .singing")) == 0
+  wait(beat * 3 + beat / 2)
+  expect tab.count(css(".perch .singing")) == 1 and tab.count(css(".perch.jay .singing")) == 1
+  expect tab.attribute(css(".coming"), "x") == "1200"
+}
