@@ -21,7 +21,7 @@
 main {
   display: flex;
   flex-direction: column;
-  gap: 14px;
+  gap: 10px;
   max-width: 84rem;
   min-height: 100dvh;
   margin: 0 auto;
@@ -36,3 +36,5 @@ h1 { color: var(--player); font: italic 600 clamp(1.35rem, 3vw, 1.9rem) / 1.2 va
 .jay { color: var(--jay) }
 .martin { color: var(--martin) }
 .finch { color: var(--finch) }
+
+.stage { position: relative; flex: 1; min-height: max(15rem, 38dvh); max-height: 40rem }

@@ -1,8 +1,11 @@
+import widgets/toasts
 import ./browser_speaker { BrowserSpeaker }
+import ./caption { Caption }
 import ./choices { Choices }
 import ./keyboard { Keyboard }
 import ./score { Score }
 import ./speaker { Speaker }
+import ./transport { Transport }
 
 with Speaker = BrowserSpeaker {}
 
@@ -12,8 +15,10 @@ view Page() {
       <h1>"A Round With Yourself"</h1>
       <p class="muted">"Play a tune, and three birds sing it after you."</p>
     </header>
-    <Score/>
+    <div class="stage"><Score/><Caption/></div>
+    <Transport/>
     <Keyboard/>
     <Choices/>
+    <toasts.ToastList/>
   </main>
 }

@@ -1,11 +1,11 @@
-import test_tabs { css, open_tab, wait }
-import ./player { SilentSpeaker, beat, colors, heard, play }
+import test_tabs { css, wait }
+import ./player { SilentSpeaker, beat, colors, heard, open_page, play }
 import ./speaker { Speaker }
 
 with test_tabs, Speaker = SilentSpeaker {}
 
 test "each follower sings what was played, four beats after the one before" {
-  tab = open_tab("/")
+  tab = open_page()
   play(tab, "f h")
   wait(beat * 16)
   expect heard(:player) == ["60 at 0.00", "stop at 0.50", "64 at 0.75", "stop at 1.25"]
@@ -15,7 +15,7 @@ test "each follower sings what was played, four beats after the one before" {
 }
 
 test "the keys are colored before the beat on which a follower's note is due" {
-  tab = open_tab("/")
+  tab = open_page()
   play(tab, "f g")
   wait(beat)
   expect colors(tab) == "sweet sweet sweet sweet sweet sweet sweet"
@@ -26,7 +26,7 @@ test "the keys are colored before the beat on which a follower's note is due" {
 }
 
 test "a key that repeats is one note, and letting go of an earlier key doesn't end a later one" {
-  tab = open_tab("/")
+  tab = open_page()
   tab.key_down("a")
   wait(100ms)
   tab.key_repeat("a")
@@ -41,7 +41,7 @@ test "a key that repeats is one note, and letting go of an earlier key doesn't e
 }
 
 test "a note ends when the pointer lets go, even if it has slid off the key" {
-  tab = open_tab("/")
+  tab = open_page()
   tab.hover("re")
   tab.pointer_down()
   wait(300ms)
@@ -51,7 +51,7 @@ test "a note ends when the pointer lets go, even if it has slid off the key" {
 }
 
 test "a note ends when a touch is interrupted" {
-  tab = open_tab("/")
+  tab = open_page()
   tab.finger_down("re", 10.0, 10.0)
   wait(300ms)
   tab.cancel_touch()
@@ -59,7 +59,7 @@ test "a note ends when a touch is interrupted" {
 }
 
 test "a click plays one note, and so does Enter on a key that has the focus" {
-  tab = open_tab("/")
+  tab = open_page()
   tab.click("re")
   wait(1s)
   tab.press_in("mi", "enter")
@@ -68,7 +68,7 @@ test "a click plays one note, and so does Enter on a key that has the focus" {
 }
 
 test "a hidden tab lets go of its key, and waits for the player to come back" {
-  tab = open_tab("/")
+  tab = open_page()
   tab.key_down("f")
   wait(1s)
   tab.hide()

@@ -10,11 +10,7 @@ import ./setup {
 live chosen = session.setup
 
 pub view Choices() {
-  <fieldset
-    class="choices"
-    aria-label="Setup"
-    disabled={session.performance.round.ending is not none}
-  >
+  <fieldset class="choices" aria-label="Setup" disabled={session.ending is not none}>
     <Pace/>
     for voice in followers { <Follower voice={voice}/> }
   </fieldset>

@@ -1,11 +1,11 @@
-import test_tabs { css, in_row, open_tab, wait }
-import ./player { SilentSpeaker, beat, colors, heard, play }
+import test_tabs { css, in_row, wait }
+import ./player { SilentSpeaker, beat, colors, heard, open_page, play }
 import ./speaker { Speaker }
 
 with test_tabs, Speaker = SilentSpeaker {}
 
 test "the followers sing as they were set up to" {
-  tab = open_tab("/")
+  tab = open_page()
   tab.type("Tempo", "120")
   tab.type("Voices enter", "3")
   tab.type("Scale", "Minor")
@@ -24,7 +24,7 @@ test "the followers sing as they were set up to" {
 }
 
 test "a change in mid-round recolors the keys at once, and changes what's sung" {
-  tab = open_tab("/")
+  tab = open_page()
   play(tab, "f")
   wait(beat * 2 + beat / 2)
   expect colors(tab) == "sweet tense sweet sweet sweet sweet harsh"
@@ -38,7 +38,7 @@ test "a change in mid-round recolors the keys at once, and changes what's sung" 
 }
 
 test "a change of tempo carries on from the same beat" {
-  tab = open_tab("/")
+  tab = open_page()
   play(tab, "f g")
   tab.type("Tempo", "160")
   wait(1s)
@@ -46,7 +46,7 @@ test "a change of tempo carries on from the same beat" {
 }
 
 test "the metronome stresses each entry's beat, and can be turned off" {
-  tab = open_tab("/")
+  tab = open_page()
   tab.type("Voices enter", "3")
   play(tab, "f g h")
   tab.click("Metronome")
@@ -57,7 +57,7 @@ test "the metronome stresses each entry's beat, and can be turned off" {
 }
 
 test "the setup is remembered" {
-  tab = open_tab("/")
+  tab = open_page()
   tab.type("Voices enter", "1")
   tab.click(in_row("Finch", "Upside down"))
   tab.reload()

@@ -21,6 +21,9 @@ pub fn around(setup: Setup, now: Int) -> Frame {
   spanning(setup, now - ahead / 2, now + ahead)
 }
 
+// Shows all of a round that stops at `close`, with a margin on each side.
+pub fn whole(setup: Setup, close: Int) -> Frame { spanning(setup, -close / 7, close + close / 12) }
+
 pub fn Frame.percent_across(self, tick: Int) -> F64 { 100.0 * F64(tick - @from) / F64(@to - @from) }
 
 pub fn Frame.percent_down(self, step: Step) -> F64 {

@@ -24,15 +24,16 @@
   transition: background-color 110ms, color 110ms, box-shadow 110ms, translate 50ms;
 }
 
-.key.sweet { background-color: var(--sweet); color: #08301f; box-shadow: 0 0 26px #7ee8b455 }
-.key.tense { background-color: var(--tense); color: #241500 }
-.key.harsh { background-color: var(--harsh); color: #ffb3b8 }
+.key[data-color="sweet"] { background-color: var(--sweet); color: #08301f; box-shadow: 0 0 26px #7ee8b455 }
+.key[data-color="tense"] { background-color: var(--tense); color: #241500 }
+.key[data-color="harsh"] { background-color: var(--harsh); color: #ffb3b8 }
+.key:disabled { opacity: 1; cursor: default }
 .key.down { background-color: var(--player); color: #2b2140; box-shadow: 0 0 36px #fff1d099; translate: 0 4px }
 
 .lamp { width: 14px; height: 14px; flex: none; background: currentColor; clip-path: circle(15%) }
-.sweet .lamp { clip-path: circle(45%) }
-.tense .lamp { clip-path: polygon(50% 5%, 100% 95%, 0 95%) }
-.harsh .lamp {
+[data-color="sweet"] .lamp { clip-path: circle(45%) }
+[data-color="tense"] .lamp { clip-path: polygon(50% 5%, 100% 95%, 0 95%) }
+[data-color="harsh"] .lamp {
   clip-path: polygon(18% 0, 50% 32%, 82% 0, 100% 18%, 68% 50%, 100% 82%, 82% 100%, 50% 68%, 18% 100%, 0 82%, 32% 50%, 0 18%);
 }
 

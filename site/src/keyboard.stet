@@ -12,6 +12,7 @@ const home_row: List<Letter> = "A S D F G H J K L".words()
     .map(label => Letter { code: "Key{label}", label })
   + [Letter { code: "Semicolon", label: ";" }, Letter { code: "Quote", label: "'" }]
 
+live melody = session.performance.round.melody
 live beat = coming_beat(session.now)
 
 fn key_for(event: KeyEvent) -> Key? {
@@ -44,11 +45,19 @@ pub view Keyboard() {
   </div>
 }
 
+// The page plays an ending itself, so the keys then have no advice to give.
+fn advice(key: Key) -> Color? {
+  if session.ending is not none { return none }
+  key_color(session.setup, @melody, key, @beat)
+}
+
 view KeyButton(note: Key) {
-  live color = key_color(session.setup, session.performance.round.melody, note, @beat)
+  live color = advice(note)
 
   <button
-    class="plain key {@color.name}"
+    class="plain key"
+    data-color={@color?.name}
+    disabled={session.ending is not none}
     class.down={session.performance.singing(:player) == note}
     aria-label={session.setup.scale.key_name(note)}
     aria-describedby="color-{note - lowest_key}"
@@ -61,7 +70,7 @@ view KeyButton(note: Key) {
     on.click={if event.click_count == 0 { tap(note) }}
   >
     <span class="lamp"></span>
-    <span class="color" id="color-{note - lowest_key}">{@color.name}</span>
+    <span class="color" id="color-{note - lowest_key}">{@color?.name else ""}</span>
     <span class="syllable">{session.setup.scale.syllable(note)}</span>
     <kbd>{home_row[note - lowest_key].label}</kbd>
   </button>

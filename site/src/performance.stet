@@ -1,9 +1,11 @@
 // A round as it's being played: how far it has got, which key is down, and which sounds have been
 // sent to the synthesizer already.
+import ./beats { just_after }
 import ./cues { Cue, cues_between, sounding }
 import ./melody { Press, ticks_per_beat }
 import ./pitch { Key, Step }
 import ./round { Round }
+import ./search { find_ending }
 import ./setup { Setup, Voice }
 
 // Sounds are sent this far ahead, so that a slow frame doesn't upset the rhythm. It has to be less
@@ -15,11 +17,14 @@ pub type Sound = voice(voice: Voice, cue: Cue) | click(beat: Int)
 pub type Performance {
   pub readonly round: Round,
   pub readonly now: Size = 0,
+  pub readonly is_replay: Bool,
   held: Press? = none,
   sent_until: Size = 0,
 }
 
-pub fn Performance.new(take round: Round) -> Performance { Performance { round } }
+pub fn Performance.new(take round: Round) -> Performance {
+  Performance { is_replay: round.ending is not none, round }
+}
 
 pub fn Performance.held_key(self) -> Key? { @held?.key }
 
@@ -36,6 +41,39 @@ pub fn Performance.press(edit self, key: Key) {
 pub fn Performance.release(edit self) { @held = none }
 
 pub fn Performance.arrange(edit self, setup: Setup) { @round.arrange(setup) }
+
+// Looks for an ending from here. If there's none, it returns false and the round goes on.
+pub fn Performance.finish(edit self) -> Bool {
+  claim if result { @round.ending is not none } else { identical(self, old self) }
+
+  var closing = @round
+  closing.cut(@now)
+  ending = find_ending(closing, @now) else return false
+  if not closing.end_with(ending) { panic("the search proposes only good endings") }
+  @round = closing
+  @held = none
+  true
+}
+
+// An ending can be turned down until its last chord.
+pub fn Performance.can_decline(self) -> Bool {
+  not @is_replay and @round.ending is some(ending) and @now < just_after(ending.last_beat())
+}
+
+// The notes of the phrase that have been heard stay in the melody, for the followers to sing.
+pub fn Performance.decline_ending(edit self) {
+  if not @can_decline() { return }
+  @round.drop_ending()
+  @round.cut(@now)
+}
+
+pub fn Performance.is_over(self) -> Bool {
+  @round.ending is some(ending) and @now >= ending.close()
+}
+
+pub fn Performance.skip_to_end(edit self) {
+  if @round.ending is some(ending) { @now = ending.close() }
+}
 
 // Time never runs past the sounds that have been sent. So if the page stalls, the round is late,
 // but no note is skipped.

@@ -1,5 +1,5 @@
 // What the page tests do and hear.
-import test_tabs { BrowserTab, css, wait }
+import test_tabs { BrowserTab, css, open_tab, wait }
 import ./setup { Voice }
 import ./speaker { Speaker }
 
@@ -14,6 +14,13 @@ pub SilentSpeaker is Speaker {
 
 // A beat, at the tempo that the page starts with.
 pub const beat = 750ms
+
+// Ten frames a second keeps the tests quick, and shows that timing doesn't depend on frames.
+pub fn open_page(address: Str = "/") -> BrowserTab {
+  tab = open_tab(address)
+  tab.set_frame_rate(10)
+  tab
+}
 
 // Plays one of the computer's keys on each beat, for two thirds of it.
 pub fn play(tab: BrowserTab, letters: Str) {
@@ -36,3 +43,5 @@ pub fn heard(voice: Voice) -> List<Text> {
 
 // Returns the colors of do, re, mi, fa, sol, la and ti.
 pub fn colors(tab: BrowserTab) -> Text { tab.texts(css(".key .color"))[3..10].join(" ") }
+
+pub fn caption(tab: BrowserTab) -> Text { tab.texts(css(".caption")).join("") }

@@ -2,10 +2,8 @@
   --bird-size: clamp(26px, 3.2vw, 42px);
   --note-width: clamp(5px, 0.7vw, 9px);
 
-  position: relative;
-  flex: 1;
-  min-height: 15rem;
-  max-height: 36rem;
+  position: absolute;
+  inset: 0;
   overflow: hidden;
   border-radius: 18px;
   background:
@@ -29,6 +27,8 @@
 .beat { stroke: #ffffff0a }
 .beat.strong { stroke: #ffffff20 }
 .coming { fill: #ffffff0f }
+.closing { fill: #ffd48a10 }
+.chord { fill: #ffd48a2c }
 .now { stroke: #fff1d088; stroke-width: 1.5 }
 
 /* Each part is nudged a little, so that two voices on one note both show. */
@@ -40,7 +40,7 @@
 
 .slurs { fill: none; stroke: currentColor; stroke-width: 1.5; opacity: 0.35 }
 .note { stroke: currentColor; stroke-width: var(--note-width); stroke-linecap: round; opacity: 0.9 }
-.note.sung { opacity: 0.4 }
+.sky:not(.finished) .note.sung { opacity: 0.4 }
 .playing .note.sounding { stroke-width: calc(var(--note-width) * 1.4); opacity: 1 }
 
 .perch {

@@ -9,7 +9,12 @@ import ./session
 import ./setup { Voice }
 
 live round = session.performance.round
-live frame = framing.around(session.setup, session.now)
+
+live frame = if session.phase == :finished {
+  framing.whole(session.setup, session.now)
+} else {
+  framing.around(session.setup, session.now)
+}
 
 pub view Score() {
   <div class="sky {session.phase.name}" role="img" aria-label="The notes of all four voices">
@@ -21,7 +26,8 @@ pub view Score() {
         viewBox="{@frame.from} 0 {@frame.to - @frame.from} 100"
         preserveAspectRatio="none"
       >
-        <Beats/>
+        if session.phase != :finished { <Beats/> }
+        <Highlights/>
         for voice in Voice.all.reversed() { <Part voice={voice}/> }
       </svg>
       <Birds/>
@@ -59,10 +65,18 @@ view Beats() {
     />
   }
 
-  coming = coming_beat(session.now) * ticks_per_beat
-
-  <rect class="coming" x={coming} width={ticks_per_beat} y="-50" height="200"/>
   <line class="now" x1={session.now} x2={session.now} y1="-50" y2="150"/>
+}
+
+view Highlights() {
+  if session.ending is some(ending) {
+    chord = ending.last_beat() * ticks_per_beat
+    <rect class="closing" x={ending.start()} width={chord - ending.start()} y="-50" height="200"/>
+    <rect class="chord" x={chord} width={ending.close() - chord} y="-50" height="200"/>
+  } else if session.phase != :ready {
+    coming = coming_beat(session.now) * ticks_per_beat
+    <rect class="coming" x={coming} width={ticks_per_beat} y="-50" height="200"/>
+  }
 }
 
 view Part(voice: Voice) {

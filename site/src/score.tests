@@ -1,5 +1,5 @@
-import test_tabs { BrowserTab, css, open_tab, wait }
-import ./player { beat, play }
+import test_tabs { BrowserTab, css, wait }
+import ./player { beat, open_page, play }
 
 // These use the real speaker, so they also show that Web Audio accepts what it's sent.
 with test_tabs
@@ -13,7 +13,7 @@ fn drawn(tab: BrowserTab, voice: Voice, number: Int) -> Text {
 }
 
 test "the score shows each voice's notes at their pitch and time" {
-  tab = open_tab("/")
+  tab = open_page()
   play(tab, "f k")
   expect tab.count(css(".note")) == 8
   expect drawn(tab, :player, 1) == "0 from 0 to 160"
@@ -24,7 +24,7 @@ test "the score shows each voice's notes at their pitch and time" {
 }
 
 test "a bird sings only during its own notes, and the coming beat is marked" {
-  tab = open_tab("/")
+  tab = open_page()
   play(tab, "f")
   expect tab.count(css(".perch .singing")) == 0
   wait(beat * 3 + beat / 2)

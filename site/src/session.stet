@@ -7,7 +7,7 @@ import ./round { Round }
 import ./setup { Setup }
 import ./speaker { Speaker, seconds_now }
 
-pub type Phase = ready | playing | paused
+pub type Phase = ready | playing | paused | finished
 
 pub var phase = Phase.ready
 pub var performance = Performance(Round(preferences.last_setup))
@@ -17,8 +17,12 @@ var origin = 0.0
 
 pub live setup = @performance.round.setup
 pub live now = @performance.now
+pub live ending = @performance.round.ending
+pub live can_finish = @phase != :ready and @ending is none
+pub live found_no_ending = say_no_ending.running
 
 pub fn press(key: Key) {
+  if @ending is not none { return }
   resume()
   catch_up()
   @performance.press(key)
@@ -44,23 +48,76 @@ pub fn pause() {
   Speaker.hush()
 }
 
-pub fn resume() {
+pub fn pause_or_resume() {
+  if @phase == :paused { resume() } else { pause() }
+}
+
+fn resume() {
   if @phase == :playing { return }
   @phase = :playing
+  set_clock()
   resend()
 }
 
 pub fn arrange(chosen: Setup) {
   catch_up()
   @performance.arrange(chosen)
+  say_no_ending.stop()
+  set_clock()
   resend()
   preferences.remember(chosen)
+}
+
+pub fn finish() {
+  if not @can_finish { return }
+  catch_up()
+  if @performance.finish() {
+    say_no_ending.stop()
+    if @phase == :paused { resume() } else { resend() }
+  } else {
+    say_no_ending()
+  }
+}
+
+action say_no_ending() {
+  restart if running
+
+  await sleep(8s)
+}
+
+pub fn decline_ending() {
+  catch_up()
+  @performance.decline_ending()
+  resend()
+}
+
+pub fn replay() {
+  restore(Performance(@performance.round))
+  resume()
+}
+
+pub fn skip_to_end() {
+  var skipped = @performance
+  skipped.skip_to_end()
+  restore(skipped)
+}
+
+pub fn clear() {
+  restore(Performance(Round(preferences.last_setup)))
+  @phase = :ready
+}
+
+// Puts another performance on the page, at a standstill.
+pub fn restore(take other: Performance) {
+  Speaker.hush()
+  say_no_ending.stop()
+  @phase = if other.is_over() { :finished } else { :paused }
+  @performance = other
 }
 
 // Sounds are sent ahead of time, so they have to be sent again when what's coming changes.
 fn resend() {
   if @phase != :playing { return }
-  set_clock()
   Speaker.hush()
   send(@performance.fresh_sounds())
 }
@@ -93,10 +150,12 @@ fn send(sounds: [Sound]) {
 task keep_time {
   run while @phase == :playing
 
-  loop {
+  while not @performance.is_over() {
     _ = await Window.next_frame()
     catch_up()
   }
+
+  @phase = :finished
 }
 
 // A key that's let go in another window is never reported, and a hidden tab gets no frames. Either

@@ -1,0 +1,37 @@
+// One sentence over the score that says what's happening.
+import ./ending { longest_phrase }
+import ./melody { ticks_per_beat }
+import ./session
+import ./setup { followers }
+
+live sentence = describe()
+
+fn describe() -> Text {
+  if session.found_no_ending {
+    return "No ending of {longest_phrase} beats or fewer brings everyone home from here. Play on for a while with do, mi and sol, or bring the voices closer, and try again."
+  }
+
+  match session.phase {
+    :ready => "Play any key to begin."
+    :paused => "Paused."
+    :playing | :finished => describe_ending() else describe_entries()
+  }
+}
+
+fn describe_ending() -> Text? {
+  beat = (try session.ending).last_beat() + 1
+  if session.phase == :finished { return "Everyone came home together on beat {beat}." }
+  if session.performance.is_replay { return "Here's the whole round." }
+  "Here's an ending, played for you. Everyone reaches the home chord on beat {beat}."
+}
+
+fn describe_entries() -> Text {
+  beat = session.now / ticks_per_beat
+  next = followers.first_where(voice => session.setup.beats_behind(voice) > beat)
+    else return "Follow the glowing keys, and press Finish when you've had enough."
+  "Play a key on each tick. {next.label} comes in on beat {session.setup.beats_behind(next) + 1}."
+}
+
+pub view Caption() {
+  <p class="caption" class.notice={session.found_no_ending} role="status">{@sentence}</p>
+}

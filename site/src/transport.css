@@ -1,0 +1,17 @@
+/* The bar keeps its height whatever it says, so that the keys never move under a finger. */
+.transport { display: grid; grid-template-columns: minmax(0, 1fr) auto; align-items: center; gap: 4px 16px }
+.outlook { display: flex; align-items: center; gap: 12px; height: 2.5rem; padding-inline: 4px; white-space: nowrap }
+.count { flex: 0 0 6.8rem; font-variant-numeric: tabular-nums }
+.due { flex: 0 1 8rem; overflow: hidden; text-overflow: ellipsis }
+i { font: italic 600 clamp(0.95rem, 1.7vw, 1.2rem) / 1.2 var(--font-heading) }
+.phrase { color: var(--player); white-space: normal; word-spacing: 0.2em }
+.buttons { flex-wrap: nowrap; --gap: 8px }
+.pause { min-width: 6.6rem }
+
+@media (max-width: 50rem) {
+  .transport { grid-template-columns: minmax(0, 1fr) }
+  .buttons { order: -1 }
+  .buttons button { flex: 1; padding-inline: 8px }
+  .outlook { gap: 6px; font-size: 0.8rem }
+  .count { flex-basis: 6rem }
+}

@@ -1,0 +1,96 @@
+// The bar between the score and the keys: what's coming, and what can be done now.
+import icons { Icon }
+import widgets/toasts
+import ./beats { coming_beat }
+import ./harmony { steps_due }
+import ./pitch { Step }
+import ./session
+import ./setup { followers }
+
+action start_over() {
+  restart if running
+
+  session.pause()
+  cleared = session.performance
+  session.clear()
+  if await toasts.show_with_button("That round is cleared.", "Undo") { session.restore(cleared) }
+}
+
+// Once a new round has begun, Undo would lose that one instead.
+task withdraw_undo {
+  run while session.phase != :ready
+
+  start_over.stop()
+}
+
+pub view Transport() {
+  <div class="transport">
+    <div class="outlook">
+      if session.ending is some(ending) {
+        <span class="muted">"Closing phrase"</span>
+        <i class="phrase">
+          {ending.phrase.map(key => spelled(if key is some(step) { [step] } else { [] })).join(" ")}
+        </i>
+      } else if session.phase != :ready {
+        <NotesDue/>
+      }
+    </div>
+    <div class="row buttons">
+      if session.phase == :finished {
+        <AfterButtons/>
+      } else if session.performance.is_replay {
+        <PauseButton/>
+        <button on.click={session.skip_to_end()}>
+          <Icon name={icons.skip_forward}/>"Skip to the end"
+        </button>
+      } else {
+        <PlayingButtons/>
+      }
+    </div>
+  </div>
+}
+
+fn spelled(steps: [Step]) -> Text {
+  if steps.is_empty() { return "–" }
+  steps.map(step => session.setup.scale.syllable(step)).join(" ")
+}
+
+view NotesDue() {
+  live beat = coming_beat(session.now)
+
+  <span class="muted count">"Due on beat {@beat + 1}"</span>
+  for voice in followers {
+    steps = steps_due(session.setup, session.performance.round.melody, voice, @beat)
+    <span class="due {voice.name}">"{voice.label} " <i>{spelled(steps)}</i></span>
+  }
+}
+
+view PlayingButtons() {
+  if session.performance.can_decline() {
+    <button on.click={session.decline_ending()}>"Keep playing"</button>
+  } else if session.phase != :ready {
+    <button class="ghost" on.click={start_over()}>
+      <Icon name={icons.rotate_ccw}/>"Start over"
+    </button>
+  }
+
+  if session.phase != :ready { <PauseButton/> }
+  <button class="primary" disabled={not session.can_finish} on.click={session.finish()}>
+    <Icon name={icons.house}/>"Finish"
+  </button>
+}
+
+view PauseButton() {
+  <button class="pause" on.click={session.pause_or_resume()}>
+    if session.phase == :paused {
+      <Icon name={icons.play}/>"Resume"
+    } else {
+      <Icon name={icons.pause}/>"Pause"
+    }
+  </button>
+}
+
+view AfterButtons() {
+  <button on.click={session.replay()}><Icon name={icons.play}/>"Listen"</button>
+  <button class="primary" on.click={start_over()}>"New round"</button>
+}

@@ -1,0 +1,127 @@
+import test_tabs { BrowserTab, becomes_true, css, wait }
+import ./player { SilentSpeaker, beat, caption, heard, open_page, play }
+import ./setup { Voice }
+import ./speaker { Speaker }
+
+with test_tabs, Speaker = SilentSpeaker {}
+
+fn finish(tab: BrowserTab) {
+  tab.click("Finish")
+  expect becomes_true(beat * 21, () => tab.is_visible("New round"))
+}
+
+fn pitches(voice: Voice) -> List<Int> {
+  Speaker.sing.calls.filter(call => call.args.voice == voice).filter_map(call => call.args.pitch)
+}
+
+test "the bar names the notes that are due on the coming beat" {
+  tab = open_page()
+  tab.type("Voices enter", "2")
+  play(tab, "f g h j k")
+  expect tab.texts(css(".outlook > span")) == ["Due on beat 6", "Jay fa", "Martin re", "Finch –"]
+  expect caption(tab) == "Play a key on each tick. Finch comes in on beat 7."
+}
+
+test "Finish plays the phrase that it shows, and all four voices stop together on the home chord" {
+  tab = open_page()
+  expect tab.is_disabled("Finish")
+  play(tab, "f g h j k l")
+  finish(tab)
+
+  names = Map.of(
+    [(0, "do"), (2, "re"), (4, "mi"), (5, "fa"), (7, "sol"), (9, "la"), (11, "ti")],
+    it => it,
+  )
+  expect tab.texts(css(".phrase"))
+    == [pitches(:player)[6..].map(pitch => names[pitch % 12]).join(" ")]
+
+  chord = Voice.all.filter_map(voice => pitches(voice).last()).map(pitch => pitch % 12)
+  expect Set.of(chord) == Set.of([0, 4, 7])
+
+  // Finish came on the seventh beat, which is a rest, and the last chord takes three beats.
+  last_beat = pitches(:player).size + 1
+  expect caption(tab) == "Everyone came home together on beat {last_beat}."
+  expect tab.attribute(css(".chord"), "x") == "{(last_beat - 1) * 240}"
+  wait(beat * 13)
+  for voice in Voice.all {
+    expect heard(voice).last() == "stop at {(F64(last_beat + 2) * 0.75).to_fixed(2)}"
+  }
+}
+
+test "when there's no ending the page says so, the round goes on, and its advice works" {
+  tab = open_page()
+  tab.type("Voices enter", "8")
+  play(tab, "g g")
+  tab.click("Finish")
+  expect caption(tab).starts_with("No ending of 16 beats or fewer")
+  play(tab, "f h k f h k f h k f h")
+  expect pitches(:jay)[..2] == [62, 62] and not caption(tab).starts_with("No ending")
+  finish(tab)
+}
+
+test "an ending locks the keys and the setup, until it's turned down" {
+  tab = open_page()
+  play(tab, "f g")
+  tab.double_click("Finish")
+  expect tab.is_disabled("Tempo") and tab.is_disabled("Jay's pitch") and tab.is_disabled("do")
+  tab.press("h")
+  tab.click("Keep playing")
+  expect tab.is_enabled("Tempo") and tab.is_enabled("Finish")
+  wait(beat * 20)
+  play(tab, "k")
+  wait(beat * 4)
+  expect pitches(:player) == [60, 62, 67] and pitches(:jay) == [60, 62, 67]
+}
+
+test "a key that's still down at Finish doesn't cut the ending short when it's let go" {
+  tab = open_page()
+  tab.key_down("f")
+  wait(beat / 2)
+  tab.click("Finish")
+  wait(beat)
+  before = heard(:player)
+  tab.key_up("f")
+  expect heard(:player) == before
+}
+
+test "a pause holds the followers back by just as long" {
+  tab = open_page()
+  play(tab, "f")
+  tab.click("Pause")
+  wait(10s)
+  expect caption(tab) == "Paused." and heard(:jay).is_empty()
+  tab.click("Resume")
+  wait(3s)
+  expect heard(:jay) == ["60 at 13.00", "stop at 13.50"]
+}
+
+test "Listen plays the same round again, and can't be made to drop its ending" {
+  tab = open_page()
+  tab.type("Voices enter", "1")
+  play(tab, "f g")
+  wait(beat * 4)
+  finish(tab)
+  first_time = Voice.all.map(voice => pitches(voice))
+  tab.click("Listen")
+  expect not tab.is_visible("Keep playing")
+  expect becomes_true(beat * 30, () => tab.is_visible("New round"))
+  expect Voice.all.map(voice => pitches(voice)) == first_time.map(part => part + part)
+
+  tab.click("Listen")
+  tab.click("Skip to the end")
+  expect tab.is_visible("New round")
+}
+
+test "Start over clears the round, and can be undone until the next one begins" {
+  tab = open_page()
+  play(tab, "f g")
+  tab.click("Start over")
+  wait(5s)
+  expect heard(:jay).is_empty() and tab.is_disabled("Finish")
+  tab.click("Undo")
+  expect tab.count(css(".player .note")) == 2 and caption(tab) == "Paused."
+
+  tab.click("Start over")
+  play(tab, "k")
+  expect tab.count(css(".player .note")) == 1 and not tab.is_visible("Undo")
+}
