@@ -89,7 +89,7 @@ pub fn Performance.next_sounds(edit self) -> List<Sound> {
 
   var sounds = List<Sound>()
   for beat in from.ceil_div(ticks_per_beat)..to.ceil_div(ticks_per_beat) {
-    sounds.push(:click(beat))
+    if @is_counted(beat) { sounds.push(:click(beat)) }
   }
 
   for voice in Voice.all {
@@ -97,6 +97,12 @@ pub fn Performance.next_sounds(edit self) -> List<Sound> {
   }
 
   sounds
+}
+
+// The metronome is there to play along with, so it stays out of a replay and of the last chord.
+fn Performance.is_counted(self, beat: Int) -> Bool {
+  ending = @round.ending else return true
+  not @is_replay and beat < ending.last_beat()
 }
 
 // Returns what a synthesizer that has been hushed needs, to pick up from the present moment.

@@ -43,6 +43,8 @@ test "Finish plays the phrase that it shows, and all four voices stop together o
   expect caption(tab) == "Everyone came home together on beat {last_beat}."
   expect tab.attribute(css(".chord"), "x") == "{(last_beat - 1) * 240}"
   wait(beat * 13)
+  clicks = Speaker.click.calls.map(call => call.args.at)
+  expect ((clicks[clicks.size - 1] - clicks[0]) / 0.75).to_fixed(2) == "{last_beat - 2}.00"
   for voice in Voice.all {
     expect heard(voice).last() == "stop at {(F64(last_beat + 2) * 0.75).to_fixed(2)}"
   }
@@ -102,10 +104,12 @@ test "Listen plays the same round again, and can't be made to drop its ending" {
   wait(beat * 4)
   finish(tab)
   first_time = Voice.all.map(voice => pitches(voice))
+  clicks = Speaker.click.calls.size
   tab.click("Listen")
   expect not tab.is_visible("Keep playing")
   expect becomes_true(beat * 30, () => tab.is_visible("New round"))
   expect Voice.all.map(voice => pitches(voice)) == first_time.map(part => part + part)
+  expect Speaker.click.calls.size == clicks
 
   tab.click("Listen")
   tab.click("Skip to the end")
