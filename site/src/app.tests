@@ -1,5 +1,6 @@
 import test_tabs { css, wait }
-import ./player { SilentSpeaker, beat, colors, heard, open_page, play }
+import ./ear { SilentSpeaker, heard }
+import ./player { beat, colors, open_page, play }
 import ./speaker { Speaker }
 
 with test_tabs, Speaker = SilentSpeaker {}

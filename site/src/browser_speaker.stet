@@ -22,11 +22,10 @@ pub BrowserSpeaker is Speaker {
     output.synth.click(is_strong, audio_time(output.context, at))
   }
 
-  fn hush(self) { hush_audio() }
-}
-
-fn hush_audio() {
-  if @audio is some(audio) { audio.synth.hush() }
+  fn hush(self, at: F64) {
+    output = start_audio() else return
+    output.synth.hush(audio_time(output.context, at))
+  }
 }
 
 fn start_audio() -> Audio? {

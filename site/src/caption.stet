@@ -12,9 +12,9 @@ fn describe() -> Text {
   }
 
   match session.phase {
-    :ready => "Play any key to begin."
+    :ready => "Play any key to begin. The birds will follow you like this."
     :paused => "Paused."
-    :playing | :finished => describe_ending() else describe_entries()
+    :playing | :finished => describe_ending() else describe_playing()
   }
 }
 
@@ -25,7 +25,11 @@ fn describe_ending() -> Text? {
   "Here's an ending, played for you. Everyone reaches the home chord on beat {beat}."
 }
 
-fn describe_entries() -> Text {
+fn describe_playing() -> Text {
+  if session.performance.is_playing_itself() {
+    return "This is Frère Jacques. Play any key to take over, or turn a bird upside down."
+  }
+
   beat = session.now / ticks_per_beat
   next = followers.first_where(voice => session.setup.beats_behind(voice) > beat)
     else return "Follow the glowing keys, and press Finish when you've had enough."

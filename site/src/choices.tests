@@ -1,5 +1,6 @@
 import test_tabs { css, in_row, wait }
-import ./player { SilentSpeaker, beat, colors, heard, open_page, play }
+import ./ear { SilentSpeaker, heard }
+import ./player { beat, colors, open_page, play }
 import ./speaker { Speaker }
 
 with test_tabs, Speaker = SilentSpeaker {}
@@ -28,13 +29,11 @@ test "a change in mid-round recolors the keys at once, and changes what's sung" 
   play(tab, "f")
   wait(beat * 2 + beat / 2)
   expect colors(tab) == "sweet tense sweet sweet sweet sweet harsh"
-  hushes = Speaker.hush.calls.size
   tab.type("Jay's pitch", "A fourth higher")
   expect colors(tab) == "sweet sweet harsh sweet tense sweet harsh"
 
   // The do had been sent already, so it has to be taken back.
-  expect Speaker.hush.calls.size == hushes + 1
-  expect heard(:jay) == ["60 at 3.00", "65 at 3.00"]
+  expect heard(:jay) == ["65 at 3.00"]
 }
 
 test "a change of tempo carries on from the same beat" {

@@ -3,15 +3,12 @@
 import ./beats { is_due, just_after }
 import ./canon { Note, part }
 import ./harmony { key_color }
-import ./melody { Melody, Press, ticks_per_beat }
+import ./melody { Melody, Press, breath, ticks_per_beat }
 import ./pitch { Key, Step, degree, home_chord, is_in_home_chord }
 import ./setup { Setup, Voice }
 
 pub const longest_phrase = 16
 const last_chord_beats = 3
-
-// The silence between two notes of a phrase, without which a repeated note wouldn't be heard.
-const breath = ticks_per_beat / 8
 
 // A closing phrase for the player's voice, with a key or a rest for each beat.
 pub data Ending { first_beat: Size, phrase: List<Key?> }

@@ -4,6 +4,9 @@ import ./pitch { Key, Step }
 // Time is counted in ticks, so that it doesn't depend on the tempo. A tick is a few milliseconds.
 pub const ticks_per_beat = 240
 
+// The silence that the page leaves after a note of its own, so that a repeated note can be heard.
+pub const breath = ticks_per_beat / 8
+
 // A key that was down from the tick `start` until just before `end`.
 pub data Press { key: Key, start: Int, end: Int } where 0 <= start < end
 

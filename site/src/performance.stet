@@ -28,6 +28,9 @@ pub fn Performance.new(take round: Round) -> Performance {
 
 pub fn Performance.held_key(self) -> Key? { @held?.key }
 
+// Whether the page has notes of its own to play in the player's voice.
+pub fn Performance.is_playing_itself(self) -> Bool { @round.melody.end() > @now }
+
 pub fn Performance.press(edit self, key: Key) {
   if @round.ending is not none { return }
 

@@ -1,16 +1,5 @@
-// What the page tests do and hear.
+// What the page tests do and see.
 import test_tabs { BrowserTab, css, open_tab, wait }
-import ./setup { Voice }
-import ./speaker { Speaker }
-
-// A test reads what this was sent from the port's record of its calls.
-pub data SilentSpeaker {}
-
-pub SilentSpeaker is Speaker {
-  fn sing(self, _voice: Voice, _pitch: Int?, _at: F64) {}
-  fn click(self, _is_strong: Bool, _at: F64) {}
-  fn hush(self) {}
-}
 
 // A beat, at the tempo that the page starts with.
 pub const beat = 750ms
@@ -30,15 +19,6 @@ pub fn play(tab: BrowserTab, letters: Str) {
     tab.key_up(letter)
     wait(beat - 500ms)
   }
-}
-
-// Returns what a voice has been told to do, timed in seconds from the first note of all.
-pub fn heard(voice: Voice) -> List<Text> {
-  calls = Speaker.sing.calls
-  calls.filter(call => call.args.voice == voice).map(call => {
-    what = call.args.pitch.map(pitch => "{pitch}") else "stop"
-    "{what} at {(call.args.at - calls[0].args.at).to_fixed(2)}"
-  })
 }
 
 // Returns the colors of do, re, mi, fa, sol, la and ti.

@@ -38,6 +38,7 @@
 .martin { --nudge: -0.9 }
 .finch { --nudge: -0.45 }
 
+.ready .part { opacity: 0.45 }
 .slurs { fill: none; stroke: currentColor; stroke-width: 1.5; opacity: 0.35 }
 .note { stroke: currentColor; stroke-width: var(--note-width); stroke-linecap: round; opacity: 0.9 }
 .sky:not(.finished) .note.sung { opacity: 0.4 }

@@ -2,13 +2,18 @@
 // Across, the drawing's units are ticks. Down, they're hundredths of its height.
 import ./beats { coming_beat }
 import ./bird { Bird }
+import ./example
 import ./framing
 import ./melody { ticks_per_beat }
 import ./pitch { Step, degree, is_in_home_chord }
 import ./session
 import ./setup { Voice }
 
-live round = session.performance.round
+live round = if session.phase == :ready {
+  example.preview(session.setup)
+} else {
+  session.performance.round
+}
 
 live frame = if session.phase == :finished {
   framing.whole(session.setup, session.now)

@@ -25,8 +25,13 @@ pub fn press(key: Key) {
   if @ending is not none { return }
   resume()
   catch_up()
+  is_taking_over = @performance.is_playing_itself()
   @performance.press(key)
-  Speaker.sing(:player, @setup.scale.pitch(key), seconds_now())
+  if is_taking_over {
+    resend()
+  } else {
+    Speaker.sing(:player, @setup.scale.pitch(key), seconds_now())
+  }
 }
 
 // A key that another has taken over from has nothing left to release.
@@ -45,7 +50,7 @@ pub fn pause() {
   if @phase != :playing { return }
   let_go()
   @phase = :paused
-  Speaker.hush()
+  Speaker.hush(seconds_now())
 }
 
 pub fn pause_or_resume() {
@@ -91,8 +96,8 @@ pub fn decline_ending() {
   resend()
 }
 
-pub fn replay() {
-  restore(Performance(@performance.round))
+pub fn play_from_start(take round: Round) {
+  restore(Performance(round))
   resume()
 }
 
@@ -109,7 +114,7 @@ pub fn clear() {
 
 // Puts another performance on the page, at a standstill.
 pub fn restore(take other: Performance) {
-  Speaker.hush()
+  Speaker.hush(seconds_now())
   say_no_ending.stop()
   @phase = if other.is_over() { :finished } else { :paused }
   @performance = other
@@ -118,7 +123,7 @@ pub fn restore(take other: Performance) {
 // Sounds are sent ahead of time, so they have to be sent again when what's coming changes.
 fn resend() {
   if @phase != :playing { return }
-  Speaker.hush()
+  Speaker.hush(seconds_now())
   send(@performance.fresh_sounds())
 }
 

@@ -7,8 +7,8 @@ pub port Speaker {
   sing(voice: Voice, pitch: Int?, at: F64)
   click(is_strong: Bool, at: F64)
 
-  // Silences every voice, and forgets the sounds that haven't happened yet.
-  hush()
+  // Silences every voice, and forgets the sounds that were to come after `at`.
+  hush(at: F64)
 }
 
 pub fn seconds_now() -> F64 { F64(Clock.monotonic_micros()) / 1_000_000.0 }

@@ -75,12 +75,11 @@ pub fn Synth.click(self, is_strong: Bool, at: F64) {
   @metronome.level.gain.set_target_at_time(0, at + 0.003, click_decay)
 }
 
-pub fn Synth.hush(self) {
-  now = @context.current_time
+pub fn Synth.hush(self, at: F64) {
   for singer in @singers + [@metronome] {
-    singer.tone.frequency.cancel_scheduled_values(now)
-    singer.level.gain.cancel_scheduled_values(now)
-    singer.level.gain.set_target_at_time(0, now, release)
+    singer.tone.frequency.cancel_scheduled_values(at)
+    singer.level.gain.cancel_scheduled_values(at)
+    singer.level.gain.set_target_at_time(0, at, release)
   }
 }
 

@@ -5,6 +5,7 @@
 .due { flex: 0 1 8rem; overflow: hidden; text-overflow: ellipsis }
 i { font: italic 600 clamp(0.95rem, 1.7vw, 1.2rem) / 1.2 var(--font-heading) }
 .phrase { color: var(--player); white-space: normal; word-spacing: 0.2em }
+.hint { white-space: normal }
 .buttons { flex-wrap: nowrap; --gap: 8px }
 .pause { min-width: 6.6rem }
 

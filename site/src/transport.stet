@@ -2,6 +2,7 @@
 import icons { Icon }
 import widgets/toasts
 import ./beats { coming_beat }
+import ./example
 import ./harmony { steps_due }
 import ./pitch { Step }
 import ./session
@@ -31,7 +32,11 @@ pub view Transport() {
         <i class="phrase">
           {ending.phrase.map(key => spelled(if key is some(step) { [step] } else { [] })).join(" ")}
         </i>
-      } else if session.phase != :ready {
+      } else if session.phase == :ready {
+        <span class="muted hint">
+          "The keys' colors show what will suit the birds on the next beat."
+        </span>
+      } else {
         <NotesDue/>
       }
     </div>
@@ -74,7 +79,14 @@ view PlayingButtons() {
     </button>
   }
 
-  if session.phase != :ready { <PauseButton/> }
+  if session.phase == :ready {
+    <button on.click={session.play_from_start(example.frere_jacques())}>
+      <Icon name={icons.music}/>"Hear an example"
+    </button>
+  } else {
+    <PauseButton/>
+  }
+
   <button class="primary" disabled={not session.can_finish} on.click={session.finish()}>
     <Icon name={icons.house}/>"Finish"
   </button>
@@ -91,6 +103,8 @@ view PauseButton() {
 }
 
 view AfterButtons() {
-  <button on.click={session.replay()}><Icon name={icons.play}/>"Listen"</button>
+  <button on.click={session.play_from_start(session.performance.round)}>
+    <Icon name={icons.play}/>"Listen"
+  </button>
   <button class="primary" on.click={start_over()}>"New round"</button>
 }

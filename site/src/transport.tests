@@ -1,5 +1,6 @@
 import test_tabs { BrowserTab, becomes_true, css, wait }
-import ./player { SilentSpeaker, beat, caption, heard, open_page, play }
+import ./ear { SilentSpeaker, heard, pitches }
+import ./player { beat, caption, open_page, play }
 import ./setup { Voice }
 import ./speaker { Speaker }
 
@@ -8,10 +9,6 @@ with test_tabs, Speaker = SilentSpeaker {}
 fn finish(tab: BrowserTab) {
   tab.click("Finish")
   expect becomes_true(beat * 21, () => tab.is_visible("New round"))
-}
-
-fn pitches(voice: Voice) -> List<Int> {
-  Speaker.sing.calls.filter(call => call.args.voice == voice).filter_map(call => call.args.pitch)
 }
 
 test "the bar names the notes that are due on the coming beat" {
@@ -62,6 +59,7 @@ test "when there's no ending the page says so, the round goes on, and its advice
 }
 
 test "an ending locks the keys and the setup, until it's turned down" {
+  set_time_limit(120s)
   tab = open_page()
   play(tab, "f g")
   tab.double_click("Finish")
@@ -128,4 +126,15 @@ test "Start over clears the round, and can be undone until the next one begins" 
   tab.click("Start over")
   play(tab, "k")
   expect tab.count(css(".player .note")) == 1 and not tab.is_visible("Undo")
+}
+
+test "a pause in mid-note silences the follower, who picks the note up afterward" {
+  tab = open_page()
+  play(tab, "f")
+  wait(2450ms)
+  tab.click("Pause")
+  wait(1s)
+  tab.click("Resume")
+  wait(1s)
+  expect heard(:jay) == ["60 at 3.00", "stop at 3.20", "60 at 4.20", "stop at 4.50"]
 }

@@ -1,0 +1,36 @@
+import test_tabs { css, wait }
+import ./ear { SilentSpeaker, heard, pitches }
+import ./player { caption, open_page, play }
+import ./speaker { Speaker }
+
+with test_tabs, Speaker = SilentSpeaker {}
+
+test "the example plays itself until a key takes over, and the followers sing both" {
+  tab = open_page()
+  tab.click("Hear an example")
+  wait(5s)
+  expect caption(tab).starts_with("This is Frère Jacques.")
+  expect heard(:player)[..3] == ["60 at 0.00", "stop at 0.44", "62 at 0.50"]
+  play(tab, "l")
+  wait(8s)
+  expect pitches(:jay) == [60, 62, 64, 60, 60, 62, 64, 60, 64, 65, 69]
+  expect heard(:player).last() == "stop at 5.50"
+  expect not caption(tab).starts_with("This is")
+}
+
+test "the example doesn't replace the player's own setup" {
+  tab = open_page()
+  tab.type("Voices enter", "3")
+  tab.click("Hear an example")
+  expect tab.is_visible("8 beats apart")
+  tab.click("Start over")
+  expect tab.is_visible("3 beats apart")
+}
+
+test "the preview follows the setup, and is no part of the round" {
+  tab = open_page()
+  tab.type("Voices enter", "3")
+  expect tab.attribute(css(".finch .note:first-of-type"), "x1") == "2160"
+  play(tab, "k")
+  expect tab.count(css(".note")) == 4
+}
