@@ -114,7 +114,7 @@ pub fn clear() {
 
 // Puts another performance on the page, at a standstill.
 pub fn restore(take other: Performance) {
-  Speaker.hush(seconds_now())
+  pause()
   say_no_ending.stop()
   @phase = if other.is_over() { :finished } else { :paused }
   @performance = other

@@ -7,6 +7,7 @@ import ./harmony { steps_due }
 import ./pitch { Step }
 import ./session
 import ./setup { followers }
+import ./sharing { CopyLinkButton }
 
 action start_over() {
   restart if running
@@ -14,6 +15,7 @@ action start_over() {
   session.pause()
   cleared = session.performance
   session.clear()
+  sharing.forget_link()
   if await toasts.show_with_button("That round is cleared.", "Undo") { session.restore(cleared) }
 }
 
@@ -103,6 +105,7 @@ view PauseButton() {
 }
 
 view AfterButtons() {
+  <CopyLinkButton/>
   <button on.click={session.play_from_start(session.performance.round)}>
     <Icon name={icons.play}/>"Listen"
   </button>

@@ -1,0 +1,100 @@
+// Writes a finished round as text for a link, and reads it back. The text has three lists of
+// numbers: the setup, the notes that were played, and the ending. Links outlive the page's
+// versions, so a new scale or shift mustn't change the numbers of the old ones.
+import ./ending { Ending }
+import ./melody { Melody, Press }
+import ./pitch { Key, Scale, lowest_key }
+import ./round { Round }
+import ./setup { Gap, Setup, Shift, Tempo, Transform, followers }
+
+// Keys are numbered from 1, which leaves this for a rest.
+const rest_number = 0
+
+// Returns none if the round has no ending.
+pub fn encode(round: Round) -> Text? {
+  ending = try round.ending
+  played = round.melody.presses.filter(press => press.start < ending.start())
+  lists = [setup_numbers(round.setup), melody_numbers(played), ending_numbers(ending)]
+  lists.map(numbers => numbers.map(number => "{number}").join("-")).join("_")
+}
+
+// Anyone can write a link, so its ending is checked like any other.
+pub fn decode(text: Str) -> Round? {
+  [setup, played, ending] = text.split('_').list() else return none
+  var round =
+    Round(try read_setup(try numbers_in(setup)), melody: try read_melody(try numbers_in(played)))
+  if round.end_with(try read_ending(try numbers_in(ending))) { round } else { none }
+}
+
+fn numbers_in(text: Str) -> List<Int>? {
+  var numbers = List<Int>()
+  if text.is_empty() { return numbers }
+
+  // With no number over a u32, no sum of them can overflow.
+  for digits in text.split('-') { numbers.push(try u32.of(try digits.to_int())) }
+  numbers
+}
+
+fn key_number(key: Key) -> Int { Int(key) - lowest_key + 1 }
+fn read_key(number: Int) -> Key? { Key.of(number - 1 + lowest_key) }
+
+fn transform_number(transform: Transform) -> Int {
+  2 * Int(transform.shift) + (if transform.is_upside_down { 1 } else { 0 })
+}
+
+fn read_transform(number: Int) -> Transform? {
+  Transform { shift: try Shift.all.get(number / 2), is_upside_down: number % 2 == 1 }
+}
+
+fn setup_numbers(setup: Setup) -> List<Int> {
+  pace: List<Int> = [setup.tempo, setup.gap, Int(setup.scale)]
+  pace + followers.map(voice => transform_number(setup.transform(voice)))
+}
+
+fn read_setup(numbers: [Int]) -> Setup? {
+  [tempo, gap, scale, jay, martin, finch] = numbers else return none
+  Setup {
+    tempo: try Tempo.of(tempo),
+    gap: try Gap.of(gap),
+    scale: try Scale.all.get(scale),
+    jay: try read_transform(jay),
+    martin: try read_transform(martin),
+    finch: try read_transform(finch),
+  }
+}
+
+// Each note is its key, the silence before it and its length.
+fn melody_numbers(presses: [Press]) -> List<Int> {
+  var numbers = List<Int>(), last_end = 0
+  for press in presses {
+    numbers.extend([key_number(press.key), press.start - last_end, press.end - press.start])
+    last_end = press.end
+  }
+
+  numbers
+}
+
+fn read_melody(numbers: [Int]) -> Melody? {
+  var melody = Melody()
+  for note in numbers.chunks(3) {
+    [key, silence, length] = note else return none
+    if length == 0 { return none }
+    start = melody.end() + silence
+    melody.play(Press { key: try read_key(key), start, end: start + length })
+  }
+
+  melody
+}
+
+fn ending_numbers(ending: Ending) -> List<Int> {
+  [Int(ending.first_beat)] + ending.phrase.map(choice => choice.map(key_number) else rest_number)
+}
+
+fn read_ending(numbers: [Int]) -> Ending? {
+  var ending = Ending { first_beat: try Size.of(try numbers.first()), phrase: [] }
+  for number in numbers[1..] {
+    ending.phrase.push(if number == rest_number { none } else { some(try read_key(number)) })
+  }
+
+  ending
+}

@@ -1,0 +1,31 @@
+import ./search { find_ending }
+import ./tunes { Gesture, ragged_tune, tune }
+
+test "a finished round reads back as it was" (setup: Setup, gestures: List<Gesture>) {
+  var round = Round(setup, melody: ragged_tune(gestures))
+  expect encode(round) is none
+  ending = find_ending(round, round.melody.end()) else return
+  expect round.end_with(ending)
+  expect encode(round) is some(text) and decode(text) == round
+}
+
+test "a link that has been given out keeps its meaning" {
+  var round = Round(Setup { gap: 1, scale: :minor }, melody: tune([4, 2]))
+  expect round.end_with(Ending { first_beat: 2, phrase: [2, 0] })
+  expect decode("80-1-1-8-16-0_8-0-220-6-20-220_2-6-4") == round
+}
+
+test "a link that's cut short, out of range or ends away from home is refused" {
+  expect decode(
+    each(
+      "",
+      "__",
+      "80-1-1-8-16-0_8-0-220-6-20",
+      "80-1-1-8-16-0_8-0-220-6-20-220_2-6",
+      "80-0-1-8-16-0_8-0-220-6-20-220_2-6-4",
+      "80-1-1-8-16-0_8-0-0-6-20-220_2-6-4",
+      "80-1-1-8-16-0_8-0-220-6-20-220_2-6-5",
+      "80-1-1-8-16-0_8-0-220-6-20-220_9223372036854775807-6-4",
+    )
+  ) is none
+}

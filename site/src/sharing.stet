@@ -1,0 +1,47 @@
+// Gives a finished round away as a link, and opens one that has come that way.
+import browser
+import icons { Icon }
+import router
+import widgets/toasts
+import ./link
+import ./performance { Performance }
+import ./session
+
+// The round is in the address's fragment, which a browser never sends to a server.
+const prefix = "round="
+
+live fragment = router.fragment()
+
+task open_link {
+  restart on @fragment
+
+  text = @fragment.strip_prefix(prefix) else return
+  if link.decode(text) is some(round) {
+    session.restore(Performance(round))
+    session.skip_to_end()
+    toasts.show("This link holds a round. Press Listen to hear it.")
+  } else {
+    toasts.show(
+      "The round in this link couldn't be read. It may have been cut short.",
+      kind: :error,
+    )
+  }
+}
+
+// Without this, a reload would bring back a round that has been cleared.
+pub fn forget_link() {
+  if @fragment.starts_with(prefix) { router.replace("/") }
+}
+
+fn copy_link() {
+  text = link.encode(session.performance.round) else return
+  if await Clipboard.write("{window.location.origin}/#{prefix}{text}") {
+    toasts.show("A link to this round is copied.", kind: :success)
+  } else {
+    toasts.show("This browser wouldn't copy the link.", kind: :error)
+  }
+}
+
+pub view CopyLinkButton() {
+  <button class="ghost" on.click={await copy_link()}><Icon name={icons.link}/>"Copy link"</button>
+}
