@@ -9,7 +9,7 @@ const glide = 0.004
 const release = 0.06
 const click_decay = 0.012
 
-const echo_seconds = 2.2
+pub const echo_seconds = 2.2
 
 // `harmonics` has the strength of each, from the fundamental up.
 data Timbre { harmonics: List<F64>, volume: F64, attack: F64, pan: F64, vibrato_hertz: F64 }

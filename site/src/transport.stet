@@ -5,6 +5,7 @@ import ./beats { coming_beat }
 import ./example
 import ./harmony { steps_due }
 import ./pitch { Step }
+import ./recording { SaveSoundButton }
 import ./session
 import ./setup { followers }
 import ./sharing { CopyLinkButton }
@@ -106,6 +107,7 @@ view PauseButton() {
 
 view AfterButtons() {
   <CopyLinkButton/>
+  <SaveSoundButton/>
   <button on.click={session.play_from_start(session.performance.round)}>
     <Icon name={icons.play}/>"Listen"
   </button>
