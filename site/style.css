@@ -9,6 +9,9 @@
   --sweet: #7ee8b4;
   --tense: #c9913a;
   --harsh: #5c1f33;
+  --on-sweet: #08301f;
+  --on-tense: #241500;
+  --on-harsh: #ffb3b8;
 
   --player: #fff1d0;
   --jay: #6cc4ff;
@@ -29,7 +32,9 @@ main {
   outline: none;
 }
 
-main > header { display: flex; flex-wrap: wrap; align-items: baseline; gap: 0 18px }
+main > header { display: flex; align-items: center }
+hgroup { display: flex; flex: 1; flex-flow: row wrap; align-items: baseline; gap: 0 18px }
+hgroup > * { margin: 0 }
 h1 { color: var(--player); font: italic 600 clamp(1.35rem, 3vw, 1.9rem) / 1.2 var(--font-heading) }
 
 .player { color: var(--player) }

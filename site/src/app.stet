@@ -2,6 +2,8 @@ import widgets/toasts
 import ./browser_speaker { BrowserSpeaker }
 import ./caption { Caption }
 import ./choices { Choices }
+import ./commands
+import ./help { Help }
 import ./keyboard { Keyboard }
 import ./score { Score }
 import ./speaker { Speaker }
@@ -10,10 +12,22 @@ import ./transport { Transport }
 with Speaker = BrowserSpeaker {}
 
 view Page() {
-  <main class="dark" on.keydown={keyboard.key_down(event)} on.keyup={keyboard.key_up(event)}>
+  <main
+    id="page"
+    class="dark"
+    tabindex="-1"
+    on.keydown={
+      keyboard.key_down(event)
+      commands.key_down(event)
+    }
+    on.keyup={keyboard.key_up(event)}
+  >
     <header>
-      <h1>"A Round With Yourself"</h1>
-      <p class="muted">"Play a tune, and three birds sing it after you."</p>
+      <hgroup>
+        <h1>"A Round With Yourself"</h1>
+        <p class="muted">"Play a tune, and three birds sing it after you."</p>
+      </hgroup>
+      <Help/>
     </header>
     <div class="stage"><Score/><Caption/></div>
     <Transport/>

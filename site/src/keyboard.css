@@ -24,9 +24,9 @@
   transition: background-color 110ms, color 110ms, box-shadow 110ms, translate 50ms;
 }
 
-.key[data-color="sweet"] { background-color: var(--sweet); color: #08301f; box-shadow: 0 0 26px #7ee8b455 }
-.key[data-color="tense"] { background-color: var(--tense); color: #241500 }
-.key[data-color="harsh"] { background-color: var(--harsh); color: #ffb3b8 }
+.key[data-color="sweet"] { background-color: var(--sweet); color: var(--on-sweet); box-shadow: 0 0 26px #7ee8b455 }
+.key[data-color="tense"] { background-color: var(--tense); color: var(--on-tense) }
+.key[data-color="harsh"] { background-color: var(--harsh); color: var(--on-harsh) }
 .key:disabled { opacity: 1; cursor: default }
 .key.down { background-color: var(--player); color: #2b2140; box-shadow: 0 0 36px #fff1d099; translate: 0 4px }
 

@@ -19,11 +19,17 @@ fn key_for(event: KeyEvent) -> Key? {
   Key.of(lowest_key + try home_row.find_where(letter => letter.code == event.code))
 }
 
+// Playing takes the focus off the last control that was used, which frees Space and Enter.
+fn strike(key: Key) {
+  session.press(key)
+  Window.focus("page")
+}
+
 pub fn key_down(event: KeyEvent) {
   if event.ctrl or event.alt or event.meta { return }
   key = key_for(event) else return
   event.prevent_default()
-  if not event.repeat { session.press(key) }
+  if not event.repeat { strike(key) }
 }
 
 pub fn key_up(event: KeyEvent) {
@@ -61,7 +67,8 @@ view KeyButton(note: Key) {
     class.down={session.performance.singing(:player) == note}
     aria-label={session.setup.scale.key_name(note)}
     aria-describedby="color-{note - lowest_key}"
-    on.pointerdown={if event.button == 0 { session.press(note) }}
+    on.pointerdown={if event.button == 0 { strike(note) }}
+    on.mousedown.prevent={}
     // With this handler, the key hears its release even if the pointer has slid off it.
     on.pointermove={}
     on.pointerup={session.release(note)}

@@ -1,0 +1,43 @@
+import test_tabs { role }
+import ./ear { SilentSpeaker, pitches }
+import ./player { caption, open_page, play }
+import ./speaker { Speaker }
+
+with test_tabs, Speaker = SilentSpeaker {}
+
+test "the shortcuts work once a note is played, wherever the focus was" {
+  tab = open_page()
+  tab.click("Metronome")
+  if each(true, false) { play(tab, "f") } else { tab.click("do") }
+  tab.press("space")
+  expect caption(tab) == "Paused." and not tab.is_checked("Metronome")
+  tab.press("enter")
+  expect caption(tab).starts_with("Here's an ending")
+  tab.press("escape")
+  expect tab.is_enabled("Finish")
+}
+
+test "Enter on a button presses that button, and doesn't finish the round" {
+  tab = open_page()
+  play(tab, "f")
+  tab.press_in("Pause", "enter")
+  expect caption(tab) == "Paused." and tab.is_enabled("Finish")
+}
+
+test "a letter plays its note even if a menu has the focus, but not with Ctrl" {
+  tab = open_page()
+  tab.focus("Scale")
+  play(tab, "d")
+  tab.press("ctrl+f")
+  expect pitches(:player) == [59] and tab.is_visible("mi")
+}
+
+test "the help pauses the round, and keeps the keys quiet while it's open" {
+  tab = open_page()
+  play(tab, "f")
+  tab.click("How it works")
+  expect tab.has_text(role(:dialog), "Pause or resume")
+  play(tab, "g")
+  tab.click("Close")
+  expect caption(tab) == "Paused." and pitches(:player) == [60]
+}

@@ -1,0 +1,52 @@
+// The button that explains the page.
+import icons { Icon }
+import widgets/dialog
+import widgets/shortcuts
+import ./commands
+import ./ending { longest_phrase }
+import ./session
+
+pub view Help() {
+  var is_open = false
+
+  fn open() {
+    session.pause()
+    @is_open = true
+  }
+
+  <button class="ghost" aria-label="How it works" on.click={open()}>
+    <Icon name={icons.info}/><span class="wide-only">"How it works"</span>
+  </button>
+  if @is_open {
+    <dialog.Dialog aria-label="About rounds" on.close={@is_open = false}>
+      <Explanation/>
+      <footer><button class="primary" on.click={@is_open = false}>"Close"</button></footer>
+    </dialog.Dialog>
+  }
+}
+
+view Explanation() {
+  <div class="explanation" tabindex="-1" autofocus>
+    <h2>"One tune, four voices"</h2>
+    <p>
+      "Tap the keys, or use the middle row of your keyboard. "
+      "Jay, Martin and Finch each sing everything you play, a few beats after the one before."
+    </p>
+    <p>
+      "Before each beat, every key is checked against the notes that the birds are about to sing."
+    </p>
+    <dl class="legend">
+      <dt class="sweet">"● sweet"</dt>
+      <dd>"Blends with every bird."</dd>
+      <dt class="tense">"▲ tense"</dt>
+      <dd>"A whole tone from one. Lovely in passing."</dd>
+      <dt class="harsh">"✕ harsh"</dt>
+      <dd>"A semitone or a tritone from one."</dd>
+    </dl>
+    <p>
+      "A round never stops by itself. Finish looks for a phrase of up to {longest_phrase} beats "
+      "that lands all four voices on the home chord together, and plays it for you."
+    </p>
+    <shortcuts.Sheet commands={commands.list}/>
+  </div>
+}
