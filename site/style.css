@@ -19,7 +19,16 @@
   --finch: #ff94c2;
 }
 
-:root, .dark { --background: #100f24; --card: #1b1938; --popover: #1b1938; --muted-foreground: #aaa5cc }
+/* The page is always at dusk, since the keys can only glow against something dark. */
+:root, .dark {
+  --background: #100f24;
+  --card: #1b1938;
+  --popover: #242148;
+  --secondary: #2c2950;
+  --muted: #2c2950;
+  --accent: #37335f;
+  --muted-foreground: #b4afd6;
+}
 
 main {
   display: flex;
@@ -32,7 +41,7 @@ main {
   outline: none;
 }
 
-main > header { display: flex; align-items: center }
+main > header { display: flex; flex-wrap: nowrap; align-items: center; margin: 0 }
 hgroup { display: flex; flex: 1; flex-flow: row wrap; align-items: baseline; gap: 0 18px }
 hgroup > * { margin: 0 }
 h1 { color: var(--player); font: italic 600 clamp(1.35rem, 3vw, 1.9rem) / 1.2 var(--font-heading) }

@@ -33,7 +33,7 @@ fn describe_playing() -> Text {
   beat = session.now / ticks_per_beat
   next = followers.first_where(voice => session.setup.beats_behind(voice) > beat)
     else return "Follow the glowing keys, and press Finish when you've had enough."
-  "Play a key on each tick. {next.label} comes in on beat {session.setup.beats_behind(next) + 1}."
+  "Play a key on each beat. {next.label} comes in on beat {session.setup.beats_behind(next) + 1}."
 }
 
 pub view Caption() {

@@ -3,7 +3,7 @@
   grid-template-columns: minmax(22rem, 1.7fr) repeat(3, minmax(0, 1fr));
   gap: 10px;
   min-width: 0;
-  margin: 0;
+  margin: 6px 0 0;
   padding: 0;
   border: 0;
 }
@@ -14,7 +14,7 @@
 input[type="range"], select { width: 100%; min-width: 0 }
 
 .who { display: flex; flex-wrap: wrap; align-items: center; gap: 0 8px }
-.who h2 { flex: 1; font: italic 600 1.15rem / 1.3 var(--font-heading) }
+.who h2 { flex: 1; margin: 0; font: italic 600 1.15rem / 1.3 var(--font-heading) }
 .portrait { transition: scale 300ms }
 .portrait.hanging { scale: 1 -1 }
 

@@ -1,6 +1,6 @@
 .sky {
-  --bird-size: clamp(26px, 3.2vw, 42px);
-  --note-width: clamp(5px, 0.7vw, 9px);
+  --bird-size: clamp(26px, min(3.2vw, 5.4vh), 46px);
+  --note-width: clamp(4px, min(0.7vw, 2vh - 8px), 10px);
 
   position: absolute;
   inset: 0;
@@ -14,7 +14,7 @@
 }
 
 .hills { position: absolute; bottom: 0; width: 100%; height: 16%; fill: #16123380 }
-.staff { position: absolute; inset: calc(var(--bird-size) - 2px) 0 }
+.staff { position: absolute; inset: 54px 0 26px }
 
 /* The notes stop short of the wires' labels. */
 .notes { position: absolute; width: 100%; height: 100%; overflow: visible; clip-path: inset(-50% 0 -50% 38px) }
@@ -27,8 +27,8 @@
 .beat { stroke: #ffffff0a }
 .beat.strong { stroke: #ffffff20 }
 .coming { fill: #ffffff0f }
-.closing { fill: #ffd48a10 }
-.chord { fill: #ffd48a2c }
+.closing { fill: #c58aff1c }
+.chord { fill: #ff8f7a48 }
 .now { stroke: #fff1d088; stroke-width: 1.5 }
 
 /* Each part is nudged a little, so that two voices on one note both show. */
@@ -38,7 +38,7 @@
 .martin { --nudge: -0.9 }
 .finch { --nudge: -0.45 }
 
-.ready .part { opacity: 0.45 }
+.ready .part { opacity: 0.6 }
 .slurs { fill: none; stroke: currentColor; stroke-width: 1.5; opacity: 0.35 }
 .note { stroke: currentColor; stroke-width: var(--note-width); stroke-linecap: round; opacity: 0.9 }
 .sky:not(.finished) .note.sung { opacity: 0.4 }

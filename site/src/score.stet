@@ -42,7 +42,7 @@ pub view Score() {
 
 view Hills() {
   <svg class="hills" viewBox="0 0 100 10" preserveAspectRatio="none">
-    <path d="M0 5Q12 0 26 5T52 4T80 4T100 2V10H0z"/>
+    <path d="M0 5Q12 0 26 5T52 4T80 4Q90 1 100 3V10H0z"/>
     <path d="M0 8Q18 4 36 7T70 7T100 7V10H0z"/>
   </svg>
 }

@@ -13,6 +13,11 @@ i { font: italic 600 clamp(0.95rem, 1.7vw, 1.2rem) / 1.2 var(--font-heading) }
   .transport { grid-template-columns: minmax(0, 1fr) }
   .buttons { order: -1 }
   .buttons button { flex: 1; padding-inline: 8px }
+  .buttons :global(.ghost) { padding-inline: 6px }
   .outlook { gap: 6px; font-size: 0.8rem }
   .count { flex-basis: 6rem }
+}
+
+@media (max-width: 27rem) {
+  .buttons :global(svg) { display: none }
 }

@@ -16,7 +16,7 @@ test "the bar names the notes that are due on the coming beat" {
   tab.type("Voices enter", "2")
   play(tab, "f g h j k")
   expect tab.texts(css(".outlook > span")) == ["Due on beat 6", "Jay fa", "Martin re", "Finch –"]
-  expect caption(tab) == "Play a key on each tick. Finch comes in on beat 7."
+  expect caption(tab) == "Play a key on each beat. Finch comes in on beat 7."
 }
 
 test "Finish plays the phrase that it shows, and all four voices stop together on the home chord" {
