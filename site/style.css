@@ -20,7 +20,7 @@
 }
 
 /* The page is always at dusk, since the keys can only glow against something dark. */
-:root, .dark {
+html:has(.dark), .dark {
   --background: #100f24;
   --card: #1b1938;
   --popover: #242148;
