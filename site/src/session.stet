@@ -59,6 +59,9 @@ pub fn pause_or_resume() {
 
 fn resume() {
   if @phase == :playing { return }
+
+  // The speaker's first call can take a tenth of a second, which mustn't make the first note late.
+  Speaker.hush(seconds_now())
   @phase = :playing
   set_clock()
   resend()
