@@ -20,14 +20,19 @@ pub fn Ending.start(self) -> Int { Int(@first_beat) * ticks_per_beat }
 pub fn Ending.close(self) -> Int { (@last_beat() + last_chord_beats) * ticks_per_beat }
 
 // Returns the melody with the phrase played after it.
-pub fn Ending.added_to(self, take melody: Melody) -> Melody {
+pub fn Ending.added_to(self, melody: Melody) -> Melody {
+  claim every at, press in melody.presses {
+    if press.end <= @start() { result.presses.get(at) == press }
+  }
+
+  var whole = melody
   for i, choice in @phrase {
     key = choice else continue
     start = @start() + i * ticks_per_beat
-    melody.play(Press { key, start, end: start + ticks_per_beat - breath })
+    whole.play(Press { key, start, end: start + ticks_per_beat - breath })
   }
 
-  melody
+  whole
 }
 
 // Counts the notes of a part that its voice has reached by the last beat.

@@ -20,6 +20,11 @@ table color_of_interval(semitones: Int) -> Color {
 }
 
 pub fn blend(scale: Scale, one: Step, other: Step) -> Color {
+  // It makes no difference which note is higher, or how many octaves lie between them.
+  spec apart = (scale.pitch(one) - scale.pitch(other)).abs() % 12
+  claim (result == :sweet) == (apart is 0 | 3 | 4 | 5 | 7 | 8 | 9)
+  claim (result == :harsh) == (apart is 1 | 6 | 11)
+
   color_of_interval((scale.pitch(one) - scale.pitch(other)).floor_mod(semitones_per_octave))
 }
 

@@ -40,6 +40,9 @@ pub fn Round.arrange(edit self, setup: Setup) {
 pub fn Round.end_with(edit self, ending: Ending) -> Bool {
   claim if result { @ending == ending and @setup == old @setup } else { identical(self, old self) }
 
+  // An ending never changes what the player has played.
+  claim every i, press in old @melody.presses { @melody.presses.get(i) == press }
+
   if not 1 <= ending.phrase.size <= longest_phrase or ending.start() < @melody.end() {
     return false
   }
