@@ -1,5 +1,5 @@
 import test_tabs { role }
-import ./ear { SilentSpeaker, pitches }
+import ./ear { SilentSpeaker, heard, pitches }
 import ./player { caption, open_page, play }
 import ./speaker { Speaker }
 
@@ -29,7 +29,7 @@ test "a letter plays its note even if a menu has the focus, but not with Ctrl" {
   tab.focus("Scale")
   play(tab, "d")
   tab.press("ctrl+f")
-  expect pitches(:player) == [59] and tab.is_visible("mi")
+  expect heard(:player) == ["59 at 0.00", "stop at 0.50"] and tab.is_visible("mi")
 }
 
 test "the help pauses the round, and keeps the keys quiet while it's open" {

@@ -24,6 +24,7 @@ test "the keys are colored before the beat on which a follower's note is due" {
   expect colors(tab) == "sweet tense sweet sweet sweet sweet harsh"
   wait(beat)
   expect colors(tab) == "tense sweet tense sweet sweet sweet sweet"
+  expect tab.texts(css("[data-color=tense] .syllable")) == ["do", "mi", "do"]
 }
 
 test "a key that repeats is one note, and letting go of an earlier key doesn't end a later one" {

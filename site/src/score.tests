@@ -31,3 +31,20 @@ test "a bird sings only during its own notes, and the coming beat is marked" {
   expect tab.count(css(".perch .singing")) == 1 and tab.count(css(".perch.jay .singing")) == 1
   expect tab.attribute(css(".coming"), "x") == "1200"
 }
+
+test "a finished round is shown whole, with each bird on the wire of its last note" {
+  tab = open_page(address: "/#round=80-1-0-8-16-0_8-0-220-6-20-220_2-6-4")
+  sky = tab.bounding_box(css(".sky"))
+  expect tab.count(css(".note")) == 4 + 3 + 2 + 1
+  expect tab.bounding_boxes(css(".closing, .chord")).all(box => box.overlaps(sky))
+
+  wires = tab.bounding_boxes(css(".wire"))
+  labels = tab.texts(css(".wire"))
+  perches = tab.bounding_boxes(css(".perch")).filter_map(bird => {
+    wires.find_where(wire => (wire.y - bird.y - bird.height).abs() < 4.0)
+  })
+
+  // The wires are numbered upward from the lowest sol.
+  expect perches == [4, 5, 2, 9]
+  expect perches.map(wire => labels[wire]) == ["do", "mi", "mi", "sol"]
+}

@@ -65,6 +65,9 @@ test "an ending locks the keys and the setup, until it's turned down" {
   tab.double_click("Finish")
   expect tab.is_disabled("Tempo") and tab.is_disabled("Jay's pitch") and tab.is_disabled("do")
   tab.press("h")
+
+  // By now the phrase's first note has been sent to the speaker, but not heard.
+  wait(beat / 2)
   tab.click("Keep playing")
   expect tab.is_enabled("Tempo") and tab.is_enabled("Finish")
   wait(beat * 20)
@@ -73,13 +76,14 @@ test "an ending locks the keys and the setup, until it's turned down" {
   expect pitches(:player) == [60, 62, 67] and pitches(:jay) == [60, 62, 67]
 }
 
-test "a key that's still down at Finish doesn't cut the ending short when it's let go" {
+test "Finish ends a held note, and letting go of its key doesn't cut the ending short" {
   tab = open_page()
   tab.key_down("f")
-  wait(beat / 2)
+  wait(300ms)
   tab.click("Finish")
   wait(beat)
   before = heard(:player)
+  expect before[..2] == ["60 at 0.00", "stop at 0.30"] and before[2].ends_with("at 0.75")
   tab.key_up("f")
   expect heard(:player) == before
 }
