@@ -96,6 +96,8 @@ pub fn Performance.next_sounds(edit self) -> List<Sound> {
   }
 
   for voice in Voice.all {
+    // A held note is written as ending now, but only its release should stop it.
+    if voice == :player and @held is not none { continue }
     for cue in cues_between(@round.part(voice), from, to) { sounds.push(:voice(voice, cue)) }
   }
 
@@ -119,8 +121,6 @@ pub fn Performance.fresh_sounds(edit self) -> List<Sound> {
 
   @sent_until = @now
   sounds.append(@next_sounds())
-
-  // A held note is written as ending now, so this has to come after the cue for that.
   if @held is some(press) {
     sounds.push(:voice(:player, Cue { at: @now, step: press.key }))
   }

@@ -60,3 +60,11 @@ test "after a hush, the voices pick up the notes that they were in the middle of
   expect cues_of(sounds, :jay) == [Cue { at: 300, step: 3 }]
   expect cues_of(sounds, :martin).is_empty()
 }
+
+test "a stall doesn't stop the note that the player is holding" {
+  var performance = Performance(Round(Setup {}))
+  _ = performance.fresh_sounds()
+  performance.press(3)
+  performance.advance_to(100_000)
+  expect cues_of(performance.next_sounds(), :player).is_empty()
+}
