@@ -1,4 +1,4 @@
-import ./setup { Transform }
+import ./setup { Shift, Transform }
 
 test "each follower keeps the player's own timing, and has its own delay and transform" {
   setup = Setup {
@@ -24,4 +24,11 @@ test "each follower keeps the player's own timing, and has its own delay and tra
 
 test "nobody sings before the player has" (setup: Setup, voice: Voice) {
   expect part(setup, Melody(), voice).is_empty()
+}
+
+test "each shift is the interval that its label names" (shift: Shift) {
+  sizes = [("same", 0), ("third", 2), ("fourth", 3), ("fifth", 4), ("octave", 7)]
+  size = sizes.first_where(((word, _)) => shift.label.contains(word)).map(pair => pair.1)
+  direction = if shift.label.ends_with("lower") { -1 } else { 1 }
+  expect size == direction * (Transform { shift }.apply(1) - 1)
 }
