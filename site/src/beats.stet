@@ -10,7 +10,12 @@ pub const leeway = ticks_per_beat / 4
 pub fn beat_of(tick: Int) -> Int { (tick + leeway).floor_div(ticks_per_beat) }
 
 // Returns the first tick that's too late to count as landing on `beat`.
-pub fn just_after(beat: Int) -> Int { beat * ticks_per_beat + leeway }
+pub fn just_after(beat: Int) -> Int {
+  // Other claims are written with this, so it's held to a quarter of a beat here.
+  claim 4 * result == (4 * beat + 1) * ticks_per_beat
+
+  beat * ticks_per_beat + leeway
+}
 
 // Returns the next beat that the player can still land on, which the keys are colored for.
 pub fn coming_beat(now: Int) -> Int {
@@ -26,6 +31,21 @@ pub fn is_due(note: Note, beat: Int) -> Bool {
   // So is a tap that's a little early or late.
   claim if -60 <= note.start - beat * 240 <= 60 { result }
 
+  // A note is never due before the beat that it starts in.
+  claim if note.start >= beat * 240 + 180 { not result }
+
+  // Nor is it due on a later beat, unless it's held more than a quarter of the way into it.
+  claim if note.start < beat * 240 - 60 and note.end <= beat * 240 + 60 { not result }
+
   first = beat_of(note.start)
   first == beat or (first < beat and note.end > just_after(beat))
+}
+
+// No note slips between two beats, where it would color no key.
+pub proof fn every_note_has_a_beat(note: Note) { claim is_due(note, beat_of(note.start)) }
+
+// A player who keeps to within a quarter of a beat is never warned of a note on the wrong beat.
+pub proof fn a_note_in_time_is_due_once(note: Note, own_beat: Int, beat: Int) {
+  require (note.start - own_beat * 240).abs() <= 60 and note.end <= (own_beat + 1) * 240 + 60
+  claim is_due(note, beat) == (beat == own_beat)
 }
