@@ -19,10 +19,34 @@ pub fn Ending.last_beat(self) -> Int { @first_beat + @phrase.size - 1 }
 pub fn Ending.start(self) -> Int { Int(@first_beat) * ticks_per_beat }
 pub fn Ending.close(self) -> Int { (@last_beat() + last_chord_beats) * ticks_per_beat }
 
+// Whether `press` is the phrase's key at `position`, on its beat and until a breath before the next.
+pub spec fn Ending.calls_for(self, press: Press, position: Int) -> Bool {
+  0 <= position < @phrase.size
+    and @phrase[position] == press.key
+    and press.start == (@first_beat + position) * 240
+    and press.end == press.start + 210
+}
+
+// Whether the melody has all of the phrase, and nothing else from the phrase's first beat on.
+pub spec fn Ending.concludes(self, melody: Melody) -> Bool {
+  has_every_key = every position, choice in @phrase {
+    choice is none or any press in melody.presses { @calls_for(press, position) }
+  }
+
+  has_every_key and every press in melody.presses {
+    press.end <= @first_beat * 240 or @calls_for(press, press.start / 240 - @first_beat)
+  }
+}
+
 // Returns the melody with the phrase played after it.
 pub fn Ending.added_to(self, melody: Melody) -> Melody {
-  claim every at, press in melody.presses {
-    if press.end <= @start() { result.presses.get(at) == press }
+  proved require melody.end() <= @start()
+  claim @concludes(result)
+
+  // Nothing is changed or added before the phrase.
+  claim every at, press in melody.presses { result.presses.get(at) == press }
+  claim every at in melody.presses.size..result.presses.size {
+    result.presses[at].start >= @first_beat * 240
   }
 
   var whole = melody

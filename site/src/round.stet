@@ -17,6 +17,8 @@ pub type Round {
       and ending.comes_home(@setup, @melody)
       and ending.is_gentle(@setup, @melody)
   }
+  // The phrase that the page shows is the one that the voices sing.
+  claim if @ending is some(ending) { ending.concludes(@melody) }
 
 pub fn Round.new(setup: Setup, take melody: Melody = Melody()) -> Round {
   Round { setup, melody, ending: none }
@@ -40,8 +42,13 @@ pub fn Round.arrange(edit self, setup: Setup) {
 pub fn Round.end_with(edit self, ending: Ending) -> Bool {
   claim if result { @ending == ending and @setup == old @setup } else { identical(self, old self) }
 
-  // An ending never changes what the player has played.
+  // An ending never changes what the player has played, or adds a note before its phrase.
   claim every i, press in old @melody.presses { @melody.presses.get(i) == press }
+  claim if result {
+    every i, press in @melody.presses {
+      (i < old @melody.presses.size) == (press.start < ending.first_beat * 240)
+    }
+  }
 
   if not 1 <= ending.phrase.size <= longest_phrase or ending.start() < @melody.end() {
     return false
