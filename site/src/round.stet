@@ -1,7 +1,8 @@
 // A whole round. Everything that the page sounds or draws comes from `Round.part`.
-import ./beats { just_after }
+import ./beats { is_due, just_after }
 import ./canon { Note, echoes }
 import ./ending { Ending, longest_phrase }
+import ./harmony { key_color }
 import ./melody { Melody, Press }
 import ./pitch { degree }
 import ./setup { Setup, Voice }
@@ -96,5 +97,38 @@ pub proof fn the_last_chord_is_whole(round: Round, tone: Int) {
   require round.ending is not none and tone is 0 | 2 | 4
   claim any voice: Voice {
     round.part(voice).last() is some(note) and degree(note.step) == tone
+  }
+}
+
+// The claims above take an ending's length and times from its own methods. These give the numbers.
+pub proof fn an_ending_is_short(round: Round, ending: Ending) {
+  require round.ending == ending
+  claim ending.phrase.size <= 16
+  claim ending.last_beat() == ending.first_beat + ending.phrase.size - 1
+  claim ending.close() == (ending.last_beat() + 3) * 240
+}
+
+// The last chord holds only notes that were due anyway, and never brings back one that had ended.
+pub proof fn the_last_chord_was_due(round: Round, ending: Ending, voice: Voice) {
+  require round.ending == ending
+  claim round.melody.presses.get(round.part(voice).size - 1) is some(press)
+    and is_due(canon.sung(round.setup, press, voice), ending.last_beat())
+}
+
+// The player's voice gets to the end of the phrase, and is never made to sing a harsh key.
+pub proof fn the_player_sings_a_gentle_phrase(round: Round, ending: Ending) {
+  require round.ending == ending
+  claim round.part(:player).size == round.melody.presses.size
+  claim every press in round.melody.presses {
+    press.start < ending.start()
+      or key_color(round.setup, round.melody, press.key, press.start / 240) != :harsh
+  }
+}
+
+// A synthesizer's voice has one pitch, so a note that overlapped the next would cut it short.
+pub proof fn a_voice_sings_one_note_at_a_time(round: Round, voice: Voice) {
+  spec notes = round.part(voice)
+  claim every i, note in notes {
+    note.start < note.end and (i == 0 or notes[i - 1].end <= note.start)
   }
 }
