@@ -26,6 +26,9 @@ pub fn part(setup: Setup, melody: Melody, voice: Voice) -> List<Note> {
 }
 
 pub fn sung(setup: Setup, press: Press, voice: Voice) -> Note {
+  // The claims about colors are written with this, so it has to agree with `part`.
+  claim echoes(result, press, setup, voice) and result.end - result.start == press.end - press.start
+
   delay = setup.beats_behind(voice) * ticks_per_beat
   step = setup.transform(voice).apply(press.key)
   Note { step, start: press.start + delay, end: press.end + delay }

@@ -11,6 +11,8 @@ pub table Color | roughness: Int {
   harsh         | 2
 }
 
+claim Color.sweet.roughness < Color.tense.roughness < Color.harsh.roughness
+
 // Unisons, thirds, fourths, fifths and sixths are sweet. A whole tone and a minor seventh are
 // tense. A semitone, a tritone and a major seventh are harsh.
 table color_of_interval(semitones: Int) -> Color {

@@ -56,6 +56,22 @@ pub fn Scale.pitch(self, step: Step) -> Int {
   home_pitch + octave * semitones_per_octave + semitones_above_home(self, degree(step))
 }
 
+// Each scale as a musician would give it: the semitones from one note up to the next.
+spec fn rises(scale: Scale) -> [Int] {
+  match scale {
+    :major => [2, 2, 1, 2, 2, 2, 1]
+    :minor => [2, 1, 2, 2, 1, 2, 2]
+    :dorian => [2, 1, 2, 2, 2, 1, 2]
+    :lydian => [2, 2, 2, 1, 2, 2, 1]
+  }
+}
+
+pub proof fn each_scale_has_its_notes(scale: Scale, step: Step, next: Step) {
+  require next == step + 1
+  claim scale.pitch(0) == 60
+  claim scale.pitch(next) - scale.pitch(step) == rises(scale)[step.floor_mod(7)]
+}
+
 pub fn Scale.syllable(self, step: Step) -> Text {
   syllables[semitones_above_home(self, degree(step))]
 }

@@ -46,6 +46,19 @@ pub fn Transform.apply(self, key: Key) -> Step {
   mirrored + @shift.steps
 }
 
+// The claims about a follower's part take a shift's size from the table. An interval's name counts
+// the notes at both of its ends, so a third is two steps.
+pub proof fn each_shift_is_its_interval(shift: Shift) {
+  claim (shift.steps > 0) == (shift is :third_up | :fourth_up | :fifth_up | :octave_up)
+  claim shift.steps.abs() + 1 == match shift {
+    :same => 1
+    :third_up | :third_down => 3
+    :fourth_up | :fourth_down => 4
+    :fifth_up | :fifth_down => 5
+    :octave_up | :octave_down => 8
+  }
+}
+
 pub data Setup {
   tempo: Tempo = 80,
   gap: Gap = 4,
@@ -60,6 +73,9 @@ Setup is Json
 pub fn Setup.beats_behind(self, voice: Voice) -> Int { voice.place * @gap }
 
 pub fn Setup.transform(self, voice: Voice) -> Transform {
+  spec as_played = Transform { shift: :same, is_upside_down: false }
+  claim result == [as_played, @jay, @martin, @finch][Int(voice)]
+
   match voice {
     :player => Transform {}
     :jay => @jay
@@ -69,6 +85,12 @@ pub fn Setup.transform(self, voice: Voice) -> Transform {
 }
 
 pub fn Setup.with_transform(self, voice: Voice, transform: Transform) -> Setup {
+  // A choice for one bird changes that bird, and nothing else.
+  claim (result.tempo, result.gap, result.scale) == (@tempo, @gap, @scale)
+  claim every bird in followers {
+    result.transform(bird) == if bird == voice { transform } else { @transform(bird) }
+  }
+
   match voice {
     :player => self
     :jay => Setup { ..self, jay: transform }
