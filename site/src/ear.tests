@@ -50,3 +50,9 @@ pub fn heard(voice: Voice) -> List<Text> {
 }
 
 pub fn pitches(voice: Voice) -> List<Int> { audible(voice).filter_map(change => change.pitch) }
+
+// Returns what a voice is singing, this many seconds after the first note of all.
+pub fn pitch_at(voice: Voice, seconds: F64) -> Int? {
+  start = Speaker.sing.calls[0].args.at
+  audible(voice).last_where(change => change.at <= start + seconds)?.pitch
+}

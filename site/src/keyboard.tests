@@ -1,6 +1,8 @@
 import test_tabs { css, wait }
-import ./ear { SilentSpeaker, heard }
-import ./player { beat, colors, open_page, play }
+import ./ear { SilentSpeaker, heard, pitch_at, pitches }
+import ./pitch { Scale }
+import ./player { beat, choose, colors, open_page, play }
+import ./setup { Setup, Shift, Transform, Voice }
 import ./speaker { Speaker }
 
 with test_tabs, Speaker = SilentSpeaker {}
@@ -25,6 +27,77 @@ test "the keys are colored before the beat on which a follower's note is due" {
   wait(beat)
   expect colors(tab) == "tense sweet tense sweet sweet sweet sweet"
   expect tab.texts(css("[data-color=tense] .syllable")) == ["do", "mi", "do"]
+}
+
+test "the colors follow the chosen scale, the gap, and each bird's own shift" {
+  tab = open_page()
+  tab.type("Scale", "Minor")
+  tab.type("Voices enter", "2")
+  tab.type("Jay's pitch", "A fourth higher")
+  tab.type("Finch's pitch", "A fifth higher")
+  play(tab, "f")
+
+  // Jay sings F, Martin sings C and Finch sings G, against C, D, E flat, F, G, A flat and B flat.
+  wait(beat)
+  expect colors(tab) == "sweet sweet tense sweet tense sweet sweet"
+  wait(beat * 2)
+  expect colors(tab) == "sweet tense sweet sweet sweet sweet tense"
+  wait(beat * 2)
+  expect colors(tab) == "sweet sweet sweet tense sweet harsh sweet"
+}
+
+// This is README.md's rule, on MIDI numbers. It shares no code with the page's.
+fn color_by_ear(pitch: Int, others: [Int]) -> Str {
+  distances = others.map(other => (pitch - other).abs() % 12).map(up => min(up, 12 - up))
+  if distances.has(1) or distances.has(6) { return "harsh" }
+  if distances.has(2) { "tense" } else { "sweet" }
+}
+
+// Between them, these nine have every gap and scale, and give every shift to every bird.
+fn varied_setup(number: Int) -> Setup {
+  Setup {
+    tempo: 80 + 10 * number,
+    gap: 1 + number % 8,
+    scale: Scale.all[number % 4],
+    jay: Transform { shift: Shift.all[number], is_upside_down: number % 2 == 0 },
+    martin: Transform { shift: Shift.all[(number + 3) % 9], is_upside_down: number % 3 == 0 },
+    finch: Transform { shift: Shift.all[(number + 7) % 9], is_upside_down: number > 4 },
+  }
+}
+
+test "in each setup, every key's color foretells what the birds then sing" {
+  set_time_limit(180s)
+  setup = varied_setup(each(0..9))
+  keys = "f j a l g ' d h k s ;".words().list()
+  tab = open_page()
+  choose(tab, setup)
+  half_beat = 30s / setup.tempo
+  var shown = List<List<Text>>()
+  for count in 0..keys.size + 3 * setup.gap {
+    letter = keys.get(count)
+    if letter is some(held) { tab.key_down(held) }
+    wait(half_beat * 3 / 2)
+    if letter is some(held) { tab.key_up(held) }
+    shown.push(tab.texts(css(".key .color")))
+    wait(half_beat / 2)
+  }
+
+  for count, advice in shown {
+    middle_of_next = (F64(count) + 1.5) * 60.0 / F64(setup.tempo)
+    sung = [Voice.jay, :martin, :finch].filter_map(bird => pitch_at(bird, middle_of_next))
+    for i in 0..11 {
+      expect advice[i] == color_by_ear(setup.scale.pitch(i - 3), sung)
+    }
+  }
+}
+
+test "the keyboard's middle row plays every key, from low sol to high do" {
+  tab = open_page()
+  letters = "a s d f g h j k l ; '"
+  play(tab, letters)
+  expect pitches(:player) == [55, 57, 59, 60, 62, 64, 65, 67, 69, 71, 72]
+  expect tab.texts(css(".key kbd")).join(" ") == letters.upper_ascii()
+  expect tab.texts(css(".syllable")).join(" ") == "sol la ti do re mi fa sol la ti do"
 }
 
 test "a key that repeats is one note, and letting go of an earlier key doesn't end a later one" {

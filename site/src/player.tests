@@ -1,5 +1,6 @@
 // What the page tests do and see.
-import test_tabs { BrowserTab, css, open_tab, wait }
+import test_tabs { BrowserTab, css, in_row, open_tab, wait }
+import ./setup { Setup, followers }
 
 // A beat, at the tempo that the page starts with.
 pub const beat = 750ms
@@ -9,6 +10,19 @@ pub fn open_page(address: Str = "/") -> BrowserTab {
   tab = open_tab(address)
   tab.set_frame_rate(10)
   tab
+}
+
+// Sets each of the page's controls.
+pub fn choose(tab: BrowserTab, setup: Setup) {
+  tab.type("Tempo", "{setup.tempo}")
+  tab.type("Voices enter", "{setup.gap}")
+  tab.type("Scale", setup.scale.label)
+  for voice in followers {
+    transform = setup.transform(voice)
+    tab.type("{voice.label}'s pitch", transform.shift.label)
+    switch = in_row(voice.label, "Upside down")
+    if tab.is_checked(switch) != transform.is_upside_down { tab.click(switch) }
+  }
 }
 
 // Plays one of the computer's keys on each beat, for two thirds of it.
