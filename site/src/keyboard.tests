@@ -1,8 +1,7 @@
 import test_tabs { css, wait }
 import ./ear { SilentSpeaker, heard, pitch_at, pitches }
-import ./pitch { Scale }
-import ./player { beat, choose, colors, open_page, play }
-import ./setup { Setup, Shift, Transform, Voice }
+import ./player { beat, choose, colors, open_page, play, varied_setup }
+import ./setup { Voice }
 import ./speaker { Speaker }
 
 with test_tabs, Speaker = SilentSpeaker {}
@@ -51,18 +50,6 @@ fn color_by_ear(pitch: Int, others: [Int]) -> Str {
   distances = others.map(other => (pitch - other).abs() % 12).map(up => min(up, 12 - up))
   if distances.has(1) or distances.has(6) { return "harsh" }
   if distances.has(2) { "tense" } else { "sweet" }
-}
-
-// Between them, these nine have every gap and scale, and give every shift to every bird.
-fn varied_setup(number: Int) -> Setup {
-  Setup {
-    tempo: 80 + 10 * number,
-    gap: 1 + number % 8,
-    scale: Scale.all[number % 4],
-    jay: Transform { shift: Shift.all[number], is_upside_down: number % 2 == 0 },
-    martin: Transform { shift: Shift.all[(number + 3) % 9], is_upside_down: number % 3 == 0 },
-    finch: Transform { shift: Shift.all[(number + 7) % 9], is_upside_down: number > 4 },
-  }
 }
 
 test "in each setup, every key's color foretells what the birds then sing" {

@@ -1,6 +1,7 @@
 // What the page tests do and see.
 import test_tabs { BrowserTab, css, in_row, open_tab, wait }
-import ./setup { Setup, followers }
+import ./pitch { Scale }
+import ./setup { Setup, Shift, Transform, followers }
 
 // A beat, at the tempo that the page starts with.
 pub const beat = 750ms
@@ -10,6 +11,18 @@ pub fn open_page(address: Str = "/") -> BrowserTab {
   tab = open_tab(address)
   tab.set_frame_rate(10)
   tab
+}
+
+// Between them, these nine have every gap and scale, and give every shift to every bird.
+pub fn varied_setup(number: Int) -> Setup {
+  Setup {
+    tempo: 80 + 10 * number,
+    gap: 1 + number % 8,
+    scale: Scale.all[number % 4],
+    jay: Transform { shift: Shift.all[number], is_upside_down: number % 2 == 0 },
+    martin: Transform { shift: Shift.all[(number + 3) % 9], is_upside_down: number % 3 == 0 },
+    finch: Transform { shift: Shift.all[(number + 7) % 9], is_upside_down: number > 4 },
+  }
 }
 
 // Sets each of the page's controls.

@@ -1,0 +1,124 @@
+import random
+import test_tabs { BrowserTab, css, wait }
+import ./ear { SilentSpeaker, pitch_at }
+import ./player { caption, choose, open_page, play, varied_setup }
+import ./setup { Voice }
+
+with test_tabs, Speaker = SilentSpeaker {}
+
+// Uses the page half a beat at a time, and keeps its own account of the round. tape.tests is finer,
+// but it has to imitate the session, and this has the real one.
+data Listener {
+  tab: BrowserTab,
+  setup: Setup,
+  halves: List<Key?> = [],
+  held: Key? = none,
+  last_half: Int? = none,
+  is_paused: Bool = false,
+  elapsed: Duration = 0s,
+}
+
+fn letter(key: Key) -> Text { "a s d f g h j k l ; '".words().list()[key + 3] }
+
+fn Listener.let_go(edit self) {
+  if @held.take() is some(key) { @tab.key_up(letter(key)) }
+}
+
+fn Listener.strike(edit self, key: Key) {
+  @let_go()
+  @tab.key_down(letter(key))
+  @held = key
+  if @last_half is none { @is_paused = false }
+}
+
+fn Listener.finish(edit self) {
+  @tab.click("Finish")
+  if caption(@tab).starts_with("No ending") { return }
+  beat = caption(@tab).cut_last(' ').1?.strip_suffix(".")?.to_int()
+    else panic("the caption names the last beat")
+  @last_half = 2 * (beat - 1)
+  @is_paused = false
+  @let_go()
+}
+
+type Move = strike | let_go | pause_or_resume | arrange | finish | keep_playing | listen
+
+const odds: List<Move> = List.filled(12, Move.strike)
+  + List.filled(6, Move.listen)
+  + [Move.let_go, :pause_or_resume, :pause_or_resume, :arrange, :finish, :finish, :keep_playing]
+
+fn Listener.make(edit self, move: Move, key: Key, other_setup: Setup) {
+  match move {
+    :strike => @strike(key)
+    :let_go => @let_go()
+    :pause_or_resume => {
+      @tab.click(if @is_paused { "Resume" } else { "Pause" })
+      @is_paused = not @is_paused
+      @let_go()
+    }
+    :arrange if @last_half is none => {
+      choose(@tab, other_setup)
+      @setup = other_setup
+    }
+    :finish if @last_half is none => @finish()
+    :keep_playing if @last_half is some(last) and @halves.size <= last => {
+      @tab.click("Keep playing")
+      @last_half = none
+      @let_go()
+    }
+    else => {}
+  }
+}
+
+fn Listener.owed_by(self, bird: Voice) -> Int? {
+  half = min(@halves.size - 1, @last_half else @halves.size)
+  key = try try @halves.get(half - 2 * Int(bird) * @setup.gap)
+  transform = @setup.transform(bird)
+  @setup.scale.pitch(transform.shift.steps + if transform.is_upside_down { 4 - key } else { key })
+}
+
+fn Listener.hear_half_a_beat(edit self) {
+  half_beat = 30s / @setup.tempo
+  wait(half_beat / 2)
+  @check(F64((@elapsed + half_beat / 2).ms()) / 1000.0)
+  wait(half_beat / 2)
+  @elapsed += half_beat
+}
+
+fn Listener.check(edit self, seconds: F64) {
+  sung = Voice.all.map(voice => pitch_at(voice, seconds))
+  if @is_paused {
+    expect sung == [none, none, none, none]
+    return
+  }
+
+  // During an ending the page plays for her, and shows which key it has down.
+  down = @tab.texts(css(".down kbd")).join("").lower_ascii()
+  key = List.filled_by(11, i => i - 3).filter_map(Key.of).first_where(it => letter(it) == down)
+  if @last_half is none { expect key == @held }
+  @halves.push(key)
+  expect sung[0] == key.map(it => @setup.scale.pitch(it))
+  expect sung[1..] == [Voice.jay, :martin, :finch].map(bird => @owed_by(bird))
+}
+
+fn Listener.hear_the_close(self) {
+  wait(1s)
+  expect caption(@tab).starts_with("Everyone came home")
+  for voice in Voice.all {
+    expect pitch_at(voice, F64(@elapsed.ms()) / 1000.0 + 0.05) is none
+  }
+}
+
+test "the birds follow the player through any mix of pauses, setups, Finish and Keep playing" {
+  set_time_limit(180s)
+  number = each(0..6)
+  var dice = random.new(u64(number))
+  var listener = Listener { tab: open_page(), setup: varied_setup(number) }
+  choose(listener.tab, listener.setup)
+  listener.strike(0)
+  for _ in 0..100 {
+    listener.hear_half_a_beat()
+    if listener.last_half == listener.halves.size - 6 { return listener.hear_the_close() }
+    listener.make(odds[dice.below(odds.size)], dice.below(11) - 3, varied_setup(dice.below(9)))
+  }
+}
