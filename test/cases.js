@@ -1,0 +1,71 @@
+// What the page should sound like. It starts with beats of 0.75 s, and voices 3 s apart.
+const cases = {
+  async "every bird is heard, at its own pitch and when it's due"() {
+    click("Metronome");
+    await play("f", 0, 0.5);
+    await play("h", 0.9, 1.2);
+    expectNotes(await recordUntil(11), [
+      [60, 0, 0.5], [64, 0.9, 1.2],
+      [60, 3, 3.5], [64, 3.9, 4.2],
+      [48, 6, 6.5], [52, 6.9, 7.2],
+      [72, 9, 9.5], [76, 9.9, 10.2],
+    ]);
+  },
+
+  async "the metronome is heard on each beat, until a pause"() {
+    await play("f", 0, 0.2);
+    await until(3.5);
+    click("Pause");
+    expectClicks(await recordUntil(5), [
+      ["strong", 0], ["weak", 0.75], ["weak", 1.5], ["weak", 2.25], ["strong", 3],
+    ]);
+  },
+
+  async "a pause silences a bird, and takes back the note that it had been sent"() {
+    click("Metronome");
+    await play("f", 0, 0.4);
+    await play("k", 0.6, 0.9);
+    await until(3.21);
+    click("Pause");
+    await until(4.21);
+    click("Resume");
+    expectNotes(await recordUntil(6), [
+      [60, 0, 0.4], [67, 0.6, 0.9],
+      [60, 3, 3.21], [60, 4.21, 4.4], [67, 4.6, 4.9],
+    ]);
+  },
+
+  async "the first note is on the beat, though the speaker is slow to start"() {
+    device.startup = 0.15;
+    await play("f", 0, 0.65);
+    const sound = await recordUntil(4);
+    expectNotes(sound, [[60, 0.15, 0.65], [60, 3.15, 3.65]]);
+    expectClicks(sound, [
+      ["strong", 0.15], ["weak", 0.9], ["weak", 1.65], ["weak", 2.4], ["strong", 3.15], ["weak", 3.9],
+    ]);
+  },
+
+  async "through wireless headphones, only the player's own note is late"() {
+    device.latency = 0.2;
+    click("Metronome");
+    await play("f", 0, 0.5);
+    expectNotes(await recordUntil(7), [[60, 0.2, 0.7], [60, 3, 3.5], [48, 6, 6.5]]);
+  },
+};
+
+// Each case has a fresh page, which reports to live_sound.py and then loads the next.
+const errors = [];
+addEventListener("error", (event) => errors.push(event.message));
+addEventListener("unhandledrejection", (event) => errors.push(event.reason));
+addEventListener("load", async () => {
+  const number = Number(new URLSearchParams(location.search).get("case"));
+  const [title, run] = Object.entries(cases)[number];
+  while (!document.getElementById("page")) await settle();
+  await run().catch((error) => errors.push(error));
+
+  const isLast = number === Object.keys(cases).length - 1;
+  const report = { title, failure: errors.join("\n"), isLast };
+  await fetch("/report", { method: "POST", body: JSON.stringify(report) });
+  localStorage.clear();
+  if (!isLast) location.search = `case=${number + 1}`;
+});
