@@ -51,6 +51,28 @@ const cases = {
     await play("f", 0, 0.5);
     expectNotes(await recordUntil(7), [[60, 0.2, 0.7], [60, 3, 3.5], [48, 6, 6.5]]);
   },
+
+  async "a bird sings every note of a tune that's played with no gaps"() {
+    click("Metronome");
+    const pitches = [60, 62, 64, 65, 67, 69];
+    for (const [i, letter] of [..."fghjkl"].entries()) {
+      await until(0.31 * i);
+      sendKey("keydown", letter);
+    }
+
+    await until(0.31 * 6);
+    sendKey("keyup", "l");
+    const tune = (from, shift) => pitches.map((pitch, i) => [pitch + shift, from + 0.31 * i, from + 0.31 * (i + 1)]);
+    expectNotes(await recordUntil(12), [...tune(0, 0), ...tune(3, 0), ...tune(6, -12), ...tune(9, 12)]);
+  },
+
+  async "the briefest tap that takes over from the example leaves no note droning"() {
+    click("Metronome");
+    await until(0);
+    click("Hear an example");
+    await play("k", 0.8, 0.8);
+    expectNotes(await recordUntil(3), [[60, 0, 0.44], [62, 0.5, 0.8], [67, 0.8, 0.8]]);
+  },
 };
 
 // Each case has a fresh page, which reports to live_sound.py and then loads the next.

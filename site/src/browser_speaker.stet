@@ -9,12 +9,20 @@ data Audio { context: AudioContext, synth: Synth }
 // A browser allows sound only after a click or a key press, so this is made for the first note.
 var audio: Audio? = none
 
+// When each voice makes the last change that it has been sent, on the audio context's clock.
+var last_change = List.filled(Voice.all.size, 0.0)
+
 pub data BrowserSpeaker {}
 
 pub BrowserSpeaker is Speaker {
   fn sing(self, voice: Voice, pitch: Int?, at: F64) {
     output = start_audio() else return
-    output.synth.sing(voice, pitch, audio_time(output.context, at))
+
+    // The audio clock moves in jumps, so the same moment can come out earlier the second time that
+    // it's converted. A note that started just before the last one's stop would never be heard.
+    time = max(audio_time(output.context, at), browser_speaker.last_change[Int(voice)])
+    browser_speaker.last_change[Int(voice)] = time
+    output.synth.sing(voice, pitch, time)
   }
 
   fn click(self, is_strong: Bool, at: F64) {
@@ -24,7 +32,9 @@ pub BrowserSpeaker is Speaker {
 
   fn hush(self, at: F64) {
     output = start_audio() else return
-    output.synth.hush(audio_time(output.context, at))
+    time = audio_time(output.context, at)
+    browser_speaker.last_change.fill(time)
+    output.synth.hush(time)
   }
 }
 
