@@ -35,6 +35,17 @@ const cases = {
     ]);
   },
 
+  async "a pause between two frames doesn't make a bird sing a note again"() {
+    device.frame = 0.4;
+    click("Metronome");
+    await play("f", 0, 0.1);
+    await until(3.15);
+    click("Pause");
+    await until(4.15);
+    click("Resume");
+    expectNotes(await recordUntil(8), [[60, 0, 0.1], [60, 3, 3.1], [48, 7, 7.1]]);
+  },
+
   async "the first note is on the beat, though the speaker is slow to start"() {
     device.startup = 0.15;
     await play("f", 0, 0.65);

@@ -48,6 +48,7 @@ fn let_go() {
 
 pub fn pause() {
   if @phase != :playing { return }
+  catch_up()
   let_go()
   @phase = :paused
   Speaker.hush(seconds_now())
