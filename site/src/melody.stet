@@ -21,6 +21,18 @@ pub fn Melody.new() -> Melody { Melody { presses: [] } }
 // Returns the tick at which the last note ends.
 pub fn Melody.end(self) -> Int { @presses.last()?.end else 0 }
 
+// Whether `kept` is exactly what `played` has before the tick `at`.
+pub spec fn is_past_of(kept: [Press], played: [Press], at: Int) -> Bool {
+  kept.size <= played.size and every i, press in played {
+    if press.start < at {
+      kept.get(i) is some(same)
+        and (same.key, same.start, same.end) == (press.key, press.start, min(press.end, at))
+    } else {
+      i >= kept.size
+    }
+  }
+}
+
 // Forgets everything from the tick `at` on.
 pub fn Melody.cut(edit self, at: Int) {
   claim every press in @presses { press.end <= at }
@@ -45,6 +57,11 @@ pub fn Melody.play(edit self, press: Press) {
     if earlier.start < press.start {
       @presses.get(i) == Press { ..earlier, end: min(earlier.end, press.start) }
     }
+  }
+
+  // No other note appears.
+  claim every i in 0..@presses.size - 1 {
+    (old @presses).get(i) is some(earlier) and earlier.start < press.start
   }
 
   @cut(press.start)

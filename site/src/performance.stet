@@ -2,7 +2,7 @@
 // sent to the synthesizer already.
 import ./beats { just_after }
 import ./cues { Cue, cues_between, sounding }
-import ./melody { Press, ticks_per_beat }
+import ./melody { Press, is_past_of, ticks_per_beat }
 import ./pitch { Key, Step }
 import ./round { Round }
 import ./search { find_ending }
@@ -21,6 +21,14 @@ pub type Performance {
   held: Press? = none,
   sent_until: Size = 0,
 }
+  // A key that's down is the melody's last note, and has lasted until now.
+  claim if @held is some(press) {
+    @round.ending is none
+      and @presses().last() is some(last)
+      and (last.key, last.start, last.end) == (press.key, press.start, @now)
+  }
+
+spec fn Performance.presses(self) -> [Press] { @round.melody.presses }
 
 pub fn Performance.new(take round: Round) -> Performance {
   Performance { is_replay: round.ending is not none, round }
@@ -32,6 +40,15 @@ pub fn Performance.held_key(self) -> Key? { @held?.key }
 pub fn Performance.is_playing_itself(self) -> Bool { @round.melody.end() > @now }
 
 pub fn Performance.press(edit self, key: Key) {
+  // The key is recorded from this moment, after all that has been heard so far.
+  claim if old @round.ending is none {
+    @held_key() == key
+      and @presses().last()?.start == old @now
+      and is_past_of(@presses()[..@presses().size - 1], old @presses(), old @now)
+  } else {
+    identical(self, old self)
+  }
+
   if @round.ending is not none { return }
 
   // A press takes a tick, so that keys which are struck together each get a note.
@@ -41,13 +58,31 @@ pub fn Performance.press(edit self, key: Key) {
   @round.play(press)
 }
 
-pub fn Performance.release(edit self) { @held = none }
+pub fn Performance.release(edit self) {
+  claim @held is none and identical(@round, old @round) and @now == old @now
 
-pub fn Performance.arrange(edit self, setup: Setup) { @round.arrange(setup) }
+  @held = none
+}
+
+pub fn Performance.arrange(edit self, setup: Setup) {
+  claim @round.setup == if @round.ending is none { setup } else { old @round.setup }
+  claim @presses() == old @presses() and @now == old @now
+
+  @round.arrange(setup)
+}
 
 // Looks for an ending from here. If there's none, it returns false and the round goes on.
 pub fn Performance.finish(edit self) -> Bool {
   claim if result { @round.ending is not none } else { identical(self, old self) }
+
+  // Finish keeps all that has been heard.
+  claim every i, press in old @presses() {
+    if press.start < @now {
+      @presses().get(i) is some(kept)
+        and (kept.key, kept.start) == (press.key, press.start)
+        and min(kept.end, @now) == min(press.end, @now)
+    }
+  }
 
   var closing = @round
   closing.cut(@now)
@@ -65,6 +100,12 @@ pub fn Performance.can_decline(self) -> Bool {
 
 // The notes of the phrase that have been heard stay in the melody, for the followers to sing.
 pub fn Performance.decline_ending(edit self) {
+  claim if old @can_decline() {
+    @round.ending is none and is_past_of(@presses(), old @presses(), @now)
+  } else {
+    identical(self, old self)
+  }
+
   if not @can_decline() { return }
   @round.drop_ending()
   @round.cut(@now)
@@ -81,6 +122,15 @@ pub fn Performance.skip_to_end(edit self) {
 // Time never runs past the sounds that have been sent. So if the page stalls, the round is late,
 // but no note is skipped.
 pub fn Performance.advance_to(edit self, tick: Int) {
+  claim old @now <= @now <= max(old @now, @sent_until)
+  claim if old @now <= tick <= @sent_until { @now == tick }
+
+  // Time lengthens a note that's held, and changes no other.
+  claim @held == old @held and @presses().size == old @presses().size
+  claim every i, press in old @presses() {
+    @presses()[i] == press or (@held is not none and i == @presses().size - 1)
+  }
+
   @now = max(@now, min(tick, @sent_until))
   if @held is some(press) { @round.play(Press { ..press, end: @now }) }
 }
