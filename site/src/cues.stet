@@ -5,6 +5,11 @@ import ./pitch { Step }
 // At the tick `at`, a voice starts to sing `step`, or stops if that's none.
 pub data Cue { at: Int, step: Step? }
 
+spec fn start_and_stop(note: Note, from: Int, to: Int) -> [Cue] {
+  [Cue { at: note.start, step: note.step }, Cue { at: note.end, step: none }]
+    .filter(cue => from <= cue.at < to)
+}
+
 // Returns the cues from the tick `from` until just before `to`.
 pub fn cues_between(notes: [Note], from: Int, to: Int) -> List<Cue> {
   claim every note in notes {
@@ -16,6 +21,9 @@ pub fn cues_between(notes: [Note], from: Int, to: Int) -> List<Cue> {
   }
 
   claim every cue in result { from <= cue.at < to }
+
+  // Each comes once, and in order, so that one note's stop never follows the next one's start.
+  claim result == notes.flat_map(note => start_and_stop(note, from, to))
 
   var cues = List<Cue>()
   for note in notes {

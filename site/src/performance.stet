@@ -27,6 +27,8 @@ pub type Performance {
       and @presses().last() is some(last)
       and (last.key, last.start, last.end) == (press.key, press.start, @now)
   }
+  // No follower is sent a moment that the player could still change.
+  claim @sent_until < @now + 240 or @is_over()
 
 spec fn Performance.presses(self) -> [Press] { @round.melody.presses }
 
@@ -73,6 +75,7 @@ pub fn Performance.arrange(edit self, setup: Setup) {
 
 // Looks for an ending from here. If there's none, it returns false and the round goes on.
 pub fn Performance.finish(edit self) -> Bool {
+  require @round.ending is none
   claim if result { @round.ending is not none } else { identical(self, old self) }
 
   // Finish keeps all that has been heard.
@@ -135,20 +138,53 @@ pub fn Performance.advance_to(edit self, tick: Int) {
   if @held is some(press) { @round.play(Press { ..press, end: @now }) }
 }
 
+spec fn cues_for(voice: Voice, sounds: [Sound]) -> [Cue] {
+  sounds.flat_map(sound => if sound is :voice(singer, cue) and singer == voice {
+    [cue]
+  } else {
+    []
+  })
+}
+
 // Returns the sounds that have come within reach since the last call.
 pub fn Performance.next_sounds(edit self) -> List<Sound> {
+  // Every follower gets the next stretch of its own part, from just where the last one stopped.
+  claim every voice: Voice {
+    voice == :player
+      or cues_for(voice, result) == cues_between(@round.part(voice), old @sent_until, @sent_until)
+  }
+
+  claim @sent_until > @now and identical(self, Performance { ..old self, sent_until: @sent_until })
+
   (from, to) = (@sent_until, @now + lookahead)
   @sent_until = to
 
   var sounds = List<Sound>()
   for beat in from.ceil_div(ticks_per_beat)..to.ceil_div(ticks_per_beat) {
+    invariant every voice: Voice { cues_for(voice, sounds) == [] }
+
     if @is_counted(beat) { sounds.push(:click(beat)) }
   }
 
-  for voice in Voice.all {
+  for done, voice in Voice.all {
+    invariant every bird: Voice {
+      bird == :player
+        or cues_for(bird, sounds)
+          == if Int(bird) < done { cues_between(@round.part(bird), from, to) } else { [] }
+    }
+
     // A held note is written as ending now, but only its release should stop it.
     if voice == :player and @held is not none { continue }
-    for cue in cues_between(@round.part(voice), from, to) { sounds.push(:voice(voice, cue)) }
+    due = cues_between(@round.part(voice), from, to)
+    spec earlier = sounds
+    for sent, cue in due {
+      invariant cues_for(voice, sounds) == cues_for(voice, earlier) + due[..sent]
+      invariant every other: Voice {
+        other == voice or cues_for(other, sounds) == cues_for(other, earlier)
+      }
+
+      sounds.push(:voice(voice, cue))
+    }
   }
 
   sounds
