@@ -86,7 +86,7 @@ const cases = {
   },
 };
 
-// Each case has a fresh page, which reports to live_sound.py and then loads the next.
+// Each case has a fresh page, and reports to live_sound.py in the address of the next.
 const errors = [];
 addEventListener("error", (event) => errors.push(event.message));
 addEventListener("unhandledrejection", (event) => errors.push(event.reason));
@@ -97,8 +97,7 @@ addEventListener("load", async () => {
   await run().catch((error) => errors.push(error));
 
   const isLast = number === Object.keys(cases).length - 1;
-  const report = { title, failure: errors.join("\n"), isLast };
-  await fetch("/report", { method: "POST", body: JSON.stringify(report) });
+  const report = JSON.stringify({ title, failure: errors.join("\n"), isLast });
   localStorage.clear();
-  if (!isLast) location.search = `case=${number + 1}`;
+  location.search = new URLSearchParams(isLast ? { report } : { report, case: number + 1 });
 });

@@ -10,12 +10,12 @@ import json
 import os
 import queue
 import shutil
-import signal
 import subprocess
 import sys
 import tempfile
 import threading
 from pathlib import Path
+from urllib.parse import parse_qs, urlsplit
 
 HERE = Path(__file__).parent
 SITE = Path(os.environ["SITE"])
@@ -29,7 +29,11 @@ class Handler(http.server.SimpleHTTPRequestHandler):
     """Serves the site, with the test's scripts ahead of the page's own."""
 
     def do_GET(self):
-        if self.path.startswith("/?"):
+        query = parse_qs(urlsplit(self.path).query)
+        for report in query.get("report", []):
+            reports.put(json.loads(report))
+
+        if "case" in query:
             tags = "".join(f'<script src="{name}"></script>' for name in SCRIPTS).encode()
             page = (SITE / "index.html").read_bytes()
             self.reply("text/html", page.replace(b"<script", tags + b"<script", 1))
@@ -37,11 +41,6 @@ class Handler(http.server.SimpleHTTPRequestHandler):
             self.reply("text/javascript", (HERE / self.path[1:]).read_bytes())
         else:
             super().do_GET()
-
-    def do_POST(self):
-        report = json.loads(self.rfile.read(int(self.headers["Content-Length"])))
-        self.reply("text/plain", b"")
-        reports.put(report)
 
     def reply(self, kind, body):
         self.send_response(200)
@@ -60,14 +59,13 @@ def start_chromium(address, profile):
     if program is None:
         sys.exit("Chromium wasn't found. Put it on PATH, or set CHROME_PATH.")
 
-    flags = ["--headless", "--disable-background-networking", f"--user-data-dir={profile}"]
+    flags = ["--headless", "--disable-background-networking", "--enable-logging=stderr"]
+    flags.append(f"--user-data-dir={profile}")
     # Chromium keeps its sandbox, unless whoever runs the tests has turned that off for Stet's too.
     if os.environ.get("STET_NO_BROWSER_SANDBOX") == "1":
         flags.append("--no-sandbox")
     with open(Path(profile) / "log", "wb") as log:
-        return subprocess.Popen(
-            [program, *flags, address], stdout=log, stderr=log, start_new_session=True
-        )
+        return subprocess.Popen([program, *flags, address], stdout=log, stderr=log)
 
 
 def count_failures():
@@ -94,7 +92,7 @@ def main():
         except queue.Empty:
             return f"A case never reported. Chromium said:\n{(Path(profile) / 'log').read_text()}"
         finally:
-            os.killpg(chromium.pid, signal.SIGKILL)
+            chromium.terminate()
             chromium.wait()
 
 
