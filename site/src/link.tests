@@ -29,3 +29,19 @@ test "a link that's cut short, out of range or ends away from home is refused" {
     )
   ) is none
 }
+
+test "each scale, shift and rest keeps the number that links have for it" {
+  shifts =
+    "octave_up fifth_up fourth_up third_up same third_down fourth_down fifth_down octave_down"
+  for number, name in shifts.words().list() {
+    shift = Shift.from_name(name) else panic("links may still name {name}")
+    expect read_transform(2 * number) == Transform { shift }
+    expect read_transform(2 * number + 1) == Transform { shift, is_upside_down: true }
+  }
+
+  for number, scale in [Scale.major, :minor, :dorian, :lydian] {
+    expect read_setup([80, 4, number, 8, 16, 0]) == Setup { scale }
+  }
+
+  expect read_ending([5, 1, 0, 11]) == Ending { first_beat: 5, phrase: [-3, none, 7] }
+}

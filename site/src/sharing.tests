@@ -28,3 +28,13 @@ test "a broken link says so, and leaves the page ready to play" {
   expect tab.has_text(css(".toast"), "couldn't be read")
   expect caption(tab).starts_with("Play any key")
 }
+
+test "a link's phrase is spelled in its own scale, rests and all, and is what's sung" {
+  tab = open_page(address: "/#round=80-1-1-8-16-0_4-0-220_1-0-8-6-6-4")
+  expect tab.texts(css(".phrase")) == ["– sol me me do"]
+  expect tab.texts(css(".syllable")).join(" ") == "sol le te do re me fa sol le te do"
+  tab.click("Listen")
+  wait(7s)
+  expect heard(:player).filter(change => not change.starts_with("stop"))
+    == ["60 at 0.00", "67 at 1.50", "63 at 2.25", "63 at 3.00", "60 at 3.75"]
+}
