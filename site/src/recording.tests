@@ -31,6 +31,12 @@ test "the synthesizer's own sound ends on the home chord, never clips, and then 
   file = tab.downloads()[0].body
   expect file.starts_with("RIFF") and file.le32(40) == u32(file.size - 44)
 
+  // The player opens with G and then E flat, and Martin enters on the third beat with a low G.
+  for (hertz, start) in [(311.13, 0.75), (196.0, 1.5)] {
+    expect strength(samples(file, start - 0.3, start), hertz) < 0.01
+    expect strength(samples(file, start, start + 0.3), hertz) > 0.02
+  }
+
   // The voices hold E flat, C, E flat and G, and nobody has the D or the E beside them.
   chord = samples(file, 3.8, 4.3)
   for hertz in [155.56, 261.63, 311.13, 783.99] { expect strength(chord, hertz) > 0.02 }
@@ -42,5 +48,6 @@ test "the synthesizer's own sound ends on the home chord, never clips, and then 
 test "a round that's too long to save says so" {
   tab = open_tab("/#round=80-1-1-8-16-0_8-96000-220-6-20-220_402-6-4")
   tab.click("Save sound")
-  expect tab.has_text(css(".toast"), "too long to save") and tab.downloads().is_empty()
+  expect tab.has_text(css(".toast"), "over 5 minutes is too long to save")
+    and tab.downloads().is_empty()
 }
