@@ -84,6 +84,42 @@ const cases = {
     await play("k", 0.8, 0.8);
     expectNotes(await recordUntil(3), [[60, 0, 0.44], [62, 0.5, 0.8], [67, 0.8, 0.8]]);
   },
+
+  async "a stall makes the round late, but skips and hurries no note"() {
+    click("Metronome");
+    await play("f", 0, 0.4);
+    await play("k", 0.6, 0.9);
+
+    // Sounds have been sent three quarters of a beat ahead, so this stall loses two seconds.
+    await until(2);
+    stallUntil(4.56);
+    expectNotes(await recordUntil(7), [[60, 0, 0.4], [67, 0.6, 0.9], [60, 5, 5.4], [67, 5.6, 5.9]]);
+  },
+
+  async "a key that's down when the window loses the focus is let go"() {
+    click("Metronome");
+    await until(0);
+    sendKey("keydown", "f");
+    await until(0.5);
+    dispatchEvent(new Event("blur"));
+    expectNotes(await recordUntil(5), [[60, 0, 0.5], [60, 3, 3.5]]);
+  },
+
+  // This is here since a page test can't read a style.
+  async "the keys are painted as the help's legend says"() {
+    await play("f", 0, 0.5);
+    await until(2.7);
+    click("How it works");
+    await until(2.8);
+    const paints = ["sweet", "tense", "harsh"].map((color) => {
+      const key = document.querySelector(`.key[data-color=${color}]`);
+      key.style.transition = "none";
+      return [key, document.querySelector(`.legend .${color}`)].map((it) => getComputedStyle(it).backgroundColor);
+    });
+
+    const areDistinct = new Set(paints.flat()).size === 3;
+    if (!areDistinct || paints.some(([key, legend]) => key !== legend)) throw new Error(paints.join("; "));
+  },
 };
 
 // Each case has a fresh page, and reports to live_sound.py in the address of the next.

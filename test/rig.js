@@ -97,6 +97,10 @@ async function until(seconds) {
   now = Math.max(now, origin + seconds);
 }
 
+function stallUntil(seconds) {
+  nextFrameAt = origin + seconds;
+}
+
 function sendKey(type, letter) {
   const key = { key: letter, code: `Key${letter.toUpperCase()}`, bubbles: true, cancelable: true };
   document.getElementById("page").dispatchEvent(new KeyboardEvent(type, key));
