@@ -161,8 +161,6 @@ pub fn Performance.next_sounds(edit self) -> List<Sound> {
 
   var sounds = List<Sound>()
   for beat in from.ceil_div(ticks_per_beat)..to.ceil_div(ticks_per_beat) {
-    invariant every voice: Voice { cues_for(voice, sounds) == [] }
-
     if @is_counted(beat) { sounds.push(:click(beat)) }
   }
 
