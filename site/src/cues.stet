@@ -6,8 +6,9 @@ import ./pitch { Step }
 pub data Cue { at: Int, step: Step? }
 
 spec fn start_and_stop(note: Note, from: Int, to: Int) -> [Cue] {
-  [Cue { at: note.start, step: note.step }, Cue { at: note.end, step: none }]
-    .filter(cue => from <= cue.at < to)
+  [Cue { at: note.start, step: note.step }, Cue { at: note.end, step: none }].filter(
+    cue => from <= cue.at < to
+  )
 }
 
 // Returns the cues from the tick `from` until just before `to`.

@@ -19,7 +19,7 @@ pub fn Ending.last_beat(self) -> Int { @first_beat + @phrase.size - 1 }
 pub fn Ending.start(self) -> Int { Int(@first_beat) * ticks_per_beat }
 pub fn Ending.close(self) -> Int { (@last_beat() + last_chord_beats) * ticks_per_beat }
 
-// Whether `press` is the phrase's key at `position`, on its beat and until a breath before the next.
+// Whether `press` is the phrase's key at `position`, from its beat until a breath before the next.
 pub spec fn Ending.calls_for(self, press: Press, position: Int) -> Bool {
   0 <= position < @phrase.size
     and @phrase[position] == press.key

@@ -87,6 +87,11 @@ pub fn Performance.finish(edit self) -> Bool {
     }
   }
 
+  // Whatever it adds is still to come.
+  claim every i, press in @presses() {
+    press.start >= @now or (old @presses()).get(i)?.start == press.start
+  }
+
   var closing = @round
   closing.cut(@now)
   ending = find_ending(closing, @now) else return false
@@ -154,7 +159,8 @@ pub fn Performance.next_sounds(edit self) -> List<Sound> {
       or cues_for(voice, result) == cues_between(@round.part(voice), old @sent_until, @sent_until)
   }
 
-  claim @sent_until > @now and identical(self, Performance { ..old self, sent_until: @sent_until })
+  claim @now < @sent_until < @now + 240
+  claim identical(self, Performance { ..old self, sent_until: @sent_until })
 
   (from, to) = (@sent_until, @now + lookahead)
   @sent_until = to

@@ -15,6 +15,8 @@ data Draft { phrase: List<Key?>, chord: List<Step> }
 
 // The round mustn't have any notes later than the tick `now`.
 pub fn find_ending(round: Round, now: Size) -> Ending? {
+  claim if result is some(ending) { now < ending.first_beat * 240 <= now + 300 }
+
   first_beat = beat_of(now) + 1
   backdrop = Backdrop(round, first_beat)
 
