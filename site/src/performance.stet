@@ -45,6 +45,8 @@ pub fn Performance.press(edit self, key: Key) {
   // The key is recorded from this moment, after all that has been heard so far.
   claim if old @round.ending is none {
     @held_key() == key
+      and @now == old @now + 1
+      and @round.setup == old @round.setup
       and @presses().last()?.start == old @now
       and is_past_of(@presses()[..@presses().size - 1], old @presses(), old @now)
   } else {
@@ -69,6 +71,7 @@ pub fn Performance.release(edit self) {
 pub fn Performance.arrange(edit self, setup: Setup) {
   claim @round.setup == if @round.ending is none { setup } else { old @round.setup }
   claim @presses() == old @presses() and @now == old @now
+  claim @round.ending == old @round.ending and @held == old @held
 
   @round.arrange(setup)
 }
@@ -77,6 +80,7 @@ pub fn Performance.arrange(edit self, setup: Setup) {
 pub fn Performance.finish(edit self) -> Bool {
   require @round.ending is none
   claim if result { @round.ending is not none } else { identical(self, old self) }
+  claim @now == old @now and @round.setup == old @round.setup
 
   // Finish keeps all that has been heard.
   claim every i, press in old @presses() {
@@ -114,6 +118,8 @@ pub fn Performance.decline_ending(edit self) {
     identical(self, old self)
   }
 
+  claim @now == old @now and @round.setup == old @round.setup
+
   if not @can_decline() { return }
   @round.drop_ending()
   @round.cut(@now)
@@ -132,6 +138,7 @@ pub fn Performance.skip_to_end(edit self) {
 pub fn Performance.advance_to(edit self, tick: Int) {
   claim old @now <= @now <= max(old @now, @sent_until)
   claim if old @now <= tick <= @sent_until { @now == tick }
+  claim @round.setup == old @round.setup and @round.ending == old @round.ending
 
   // Time lengthens a note that's held, and changes no other.
   claim @held == old @held and @presses().size == old @presses().size
@@ -202,6 +209,8 @@ fn Performance.is_counted(self, beat: Int) -> Bool {
 
 // Returns what a synthesizer that has been hushed needs, to pick up from the present moment.
 pub fn Performance.fresh_sounds(edit self) -> List<Sound> {
+  claim identical(self, Performance { ..old self, sent_until: @sent_until })
+
   var sounds = List<Sound>()
   for voice in Voice.all {
     if @round.part(voice).last_where(note => note.start < @now < note.end) is some(note) {
