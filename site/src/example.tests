@@ -1,4 +1,4 @@
-import test_tabs { css, wait }
+import test_tabs { css, in_row, wait }
 import ./ear { SilentSpeaker, heard, pitches }
 import ./player { caption, open_page, play }
 import ./speaker { Speaker }
@@ -33,4 +33,14 @@ test "the preview follows the setup, and is no part of the round" {
   expect tab.attribute(css(".finch .note:first-of-type"), "x1") == "2160"
   play(tab, "k")
   expect tab.count(css(".note")) == 4
+}
+
+test "turning a bird upside down in the example leaves the rest of the player's setup alone" {
+  tab = open_page()
+  tab.type("Voices enter", "3")
+  tab.click("Hear an example")
+  tab.click(in_row("Jay", "Upside down"))
+  tab.click("Start over")
+  expect tab.texts(css(".pace .amount")) == ["80 a minute", "3 beats apart"]
+  expect tab.is_checked(in_row("Jay", "Upside down"))
 }
