@@ -1,6 +1,6 @@
-import test_tabs { css, in_row, wait }
+import test_tabs { BrowserTab, css, in_row, wait }
 import ./ear { SilentSpeaker, heard }
-import ./player { beat, colors, open_page, play }
+import ./player { beat, choose, colors, open_page, play, varied_setup }
 import ./speaker { Speaker }
 
 with test_tabs, Speaker = SilentSpeaker {}
@@ -61,4 +61,40 @@ test "the setup is remembered" {
   tab.click(in_row("Finch", "Upside down"))
   tab.reload()
   expect tab.is_visible("1 beat apart") and tab.is_checked(in_row("Finch", "Upside down"))
+}
+
+// Returns what each control shows: the tempo, the gap, the scale, and then two for each bird.
+fn settings(tab: BrowserTab) -> List<Text> {
+  ["Tempo", "Voices enter", "Scale"].map(label => tab.value(label)) + followers.flat_map(bird => {
+    [tab.value("{bird.label}'s pitch"), "{tab.is_checked(in_row(bird.label, "Upside down"))}"]
+  })
+}
+
+// Changes one control, which is numbered as in `settings`.
+fn change_control(tab: BrowserTab, control: Int) {
+  match control {
+    0 => tab.type("Tempo", "50")
+    1 => tab.type("Voices enter", "6")
+    2 => tab.type("Scale", "Minor")
+    3 | 5 | 7 => tab.type("{followers[(control - 3) / 2].label}'s pitch", "A fourth lower")
+    else => tab.click(in_row(followers[(control - 3) / 2].label, "Upside down"))
+  }
+}
+
+type Elsewhere = in_the_example | in_an_older_tab
+
+test "a control changes only its own part of the remembered setup, whatever the page was showing" {
+  set_time_limit(120s)
+  control = each(0..9)
+  other_tab = open_page()
+  tab = open_page()
+  choose(tab, varied_setup(2))
+  var wanted = settings(tab)
+  if each(Elsewhere.in_the_example, :in_an_older_tab) == :in_the_example {
+    other_tab.click("Hear an example")
+  }
+
+  change_control(other_tab, control)
+  wanted[control] = settings(other_tab)[control]
+  expect settings(open_page()) == wanted
 }
