@@ -3,9 +3,7 @@ import ./bird { Bird }
 import ./pitch { Scale }
 import ./preferences
 import ./session { arrange }
-import ./setup {
-  Setup, Shift, Transform, Voice, fastest_tempo, followers, slowest_tempo, widest_gap,
-}
+import ./setup { Shift, Voice, fastest_tempo, followers, slowest_tempo, widest_gap }
 
 live chosen = session.setup
 
@@ -25,7 +23,7 @@ view Pace() {
       min={slowest_tempo}
       max={fastest_tempo}
       value={@chosen.tempo}
-      on.input={arrange(Setup { ..@chosen, tempo: value })}
+      on.input={arrange(:tempo(value))}
     />
     <span class="amount">"{@chosen.tempo} a minute"</span>
 
@@ -36,12 +34,12 @@ view Pace() {
       min="1"
       max={widest_gap}
       value={@chosen.gap}
-      on.input={arrange(Setup { ..@chosen, gap: value })}
+      on.input={arrange(:gap(value))}
     />
     <span class="amount">"{@chosen.gap.with_noun("beat", "beats")} apart"</span>
 
     <label for="scale">"Scale"</label>
-    <select id="scale" value={@chosen.scale} on.change={arrange(Setup { ..@chosen, scale: value })}>
+    <select id="scale" value={@chosen.scale} on.change={arrange(:scale(value))}>
       for scale in Scale.all { <option value={scale.name}>{scale.label}</option> }
     </select>
     <label>
@@ -58,8 +56,6 @@ view Pace() {
 view Follower(voice: Voice) {
   live transform = @chosen.transform(voice)
 
-  fn change(wanted: Transform) { arrange(@chosen.with_transform(voice, wanted)) }
-
   <div class="panel follower" role="group" aria-label={voice.label}>
     <div class="who {voice.name}">
       <span class="portrait" class.hanging={@transform.is_upside_down}><Bird/></span>
@@ -69,7 +65,7 @@ view Follower(voice: Voice) {
     <select
       aria-label="{voice.label}'s pitch"
       value={@transform.shift}
-      on.change={change(Transform { ..@transform, shift: value })}
+      on.change={arrange(:shift(voice, value))}
     >
       for shift in Shift.all { <option value={shift.name}>{shift.label}</option> }
     </select>
@@ -78,7 +74,7 @@ view Follower(voice: Voice) {
         type="checkbox"
         role="switch"
         checked={@transform.is_upside_down}
-        on.change={change(Transform { ..@transform, is_upside_down: checked })}
+        on.change={arrange(:upside_down(voice, checked))}
       />
       "Upside down"
     </label>

@@ -4,7 +4,7 @@ import ./performance { Performance, Sound }
 import ./pitch { Key }
 import ./preferences
 import ./round { Round }
-import ./setup { Setup }
+import ./setup { Choice }
 import ./speaker { Speaker, seconds_now }
 
 pub type Phase = ready | playing | paused | finished
@@ -68,13 +68,13 @@ fn resume() {
   resend()
 }
 
-pub fn arrange(chosen: Setup) {
+pub fn arrange(choice: Choice) {
   catch_up()
-  @performance.arrange(chosen)
+  @performance.arrange(@setup.with_choice(choice))
   say_no_ending.stop()
   set_clock()
   resend()
-  preferences.remember(chosen)
+  preferences.remember(choice)
 }
 
 pub fn finish() {

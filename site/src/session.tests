@@ -2,7 +2,7 @@ import random
 import test_tabs { BrowserTab, css, wait }
 import ./ear { SilentSpeaker, pitch_at }
 import ./player { caption, choose, open_page, play, varied_setup }
-import ./setup { Voice }
+import ./setup { Setup, Voice }
 
 with test_tabs, Speaker = SilentSpeaker {}
 

@@ -84,7 +84,7 @@ pub fn Setup.transform(self, voice: Voice) -> Transform {
   }
 }
 
-pub fn Setup.with_transform(self, voice: Voice, transform: Transform) -> Setup {
+fn Setup.with_transform(self, voice: Voice, transform: Transform) -> Setup {
   // A choice for one bird changes that bird, and nothing else.
   claim (result.tempo, result.gap, result.scale) == (@tempo, @gap, @scale)
   claim every bird in followers {
@@ -96,6 +96,25 @@ pub fn Setup.with_transform(self, voice: Voice, transform: Transform) -> Setup {
     :jay => Setup { ..self, jay: transform }
     :martin => Setup { ..self, martin: transform }
     :finch => Setup { ..self, finch: transform }
+  }
+}
+
+// What one of the page's controls can ask for.
+pub type Choice =
+  | tempo(Tempo)
+  | gap(Gap)
+  | scale(Scale)
+  | shift(Voice, Shift)
+  | upside_down(Voice, Bool)
+
+pub fn Setup.with_choice(self, choice: Choice) -> Setup {
+  match choice {
+    :tempo(tempo) => Setup { ..self, tempo }
+    :gap(gap) => Setup { ..self, gap }
+    :scale(scale) => Setup { ..self, scale }
+    :shift(bird, shift) => @with_transform(bird, Transform { ..@transform(bird), shift })
+    :upside_down(bird, is_upside_down) =>
+      @with_transform(bird, Transform { ..@transform(bird), is_upside_down })
   }
 }
 
