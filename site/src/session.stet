@@ -6,6 +6,7 @@ import ./preferences
 import ./round { Round }
 import ./setup { Choice }
 import ./speaker { Speaker, seconds_now }
+import ./undo
 
 pub type Phase = ready | playing | paused | finished
 
@@ -116,9 +117,10 @@ pub fn clear() {
   @phase = :ready
 }
 
-// Puts another performance on the page, at a standstill.
+// Puts another performance on the page, at a standstill. It's the only way to replace a round.
 pub fn restore(take other: Performance) {
   pause()
+  if other.round != @performance.round { undo.offer(@performance) }
   say_no_ending.stop()
   @phase = if other.is_over() { :finished } else { :paused }
   @performance = other

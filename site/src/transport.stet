@@ -1,6 +1,5 @@
 // The bar between the score and the keys: what's coming, and what can be done now.
 import icons { Icon }
-import widgets/toasts
 import ./beats { coming_beat }
 import ./example
 import ./harmony { steps_due }
@@ -10,21 +9,9 @@ import ./session
 import ./setup { followers }
 import ./sharing { CopyLinkButton }
 
-action start_over() {
-  restart if running
-
-  session.pause()
-  cleared = session.performance
+fn start_over() {
   session.clear()
   sharing.forget_link()
-  if await toasts.show_with_button("That round is cleared.", "Undo") { session.restore(cleared) }
-}
-
-// Once a new round has begun, Undo would lose that one instead.
-task withdraw_undo {
-  run while session.phase != :ready
-
-  start_over.stop()
 }
 
 pub view Transport() {

@@ -118,7 +118,7 @@ test "Listen plays the same round again, and can't be made to drop its ending" {
   expect tab.is_visible("New round")
 }
 
-test "Start over clears the round, and can be undone until the next one begins" {
+test "Start over clears the round, and can be undone for ten seconds" {
   tab = open_page()
   play(tab, "f g")
   tab.click("Start over")
@@ -129,7 +129,9 @@ test "Start over clears the round, and can be undone until the next one begins" 
 
   tab.click("Start over")
   play(tab, "k")
-  expect tab.count(css(".player .note")) == 1 and not tab.is_visible("Undo")
+  expect tab.count(css(".player .note")) == 1 and tab.is_visible("Undo")
+  wait(10s)
+  expect not tab.is_visible("Undo")
 }
 
 test "a pause in mid-note silences the follower, who picks the note up afterward" {
