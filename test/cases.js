@@ -123,6 +123,8 @@ const cases = {
 };
 
 // Each case has a fresh page, and reports to live_sound.py in the address of the next.
+localStorage.clear();
+sessionStorage.clear();
 const errors = [];
 addEventListener("error", (event) => errors.push(event.message));
 addEventListener("unhandledrejection", (event) => errors.push(event.reason));
@@ -134,6 +136,5 @@ addEventListener("load", async () => {
 
   const isLast = number === Object.keys(cases).length - 1;
   const report = JSON.stringify({ title, failure: errors.join("\n"), isLast });
-  localStorage.clear();
   location.search = new URLSearchParams(isLast ? { report } : { report, case: number + 1 });
 });

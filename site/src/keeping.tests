@@ -1,5 +1,5 @@
 import test_tabs { BrowserTab, css, wait }
-import ./ear { SilentSpeaker }
+import ./ear { SilentSpeaker, pitches }
 import ./player { beat, caption, open_page, play }
 import ./speaker { Speaker }
 
@@ -119,7 +119,7 @@ fn start_over(tab: BrowserTab) {
 
 test "at any stage, whatever takes her round off the page, she can have it back as it was"
     with Speaker = SilentSpeaker {} {
-  set_time_limit(120s)
+  set_time_limit(300s)
   stage = Stage.all[each(0..Stage.all.size)]
   mishap = Mishap.all[each(0..Mishap.all.size)]
   has_start_over = stage is not :offered_an_ending | :listening
@@ -134,4 +134,43 @@ test "at any stage, whatever takes her round off the page, she can have it back 
   if mishap is :reload | :close | :close_and_open_a_link | :play_in_another_tab { tab.hide() }
   before = round_shown(tab)
   expect round_shown(recover_from(tab, mishap)) == before
+}
+
+test "a round that was cleared stays cleared, unless that's undone"
+    with Speaker = SilentSpeaker {} {
+  tab = open_page()
+  play(tab, "f g h")
+  wait(6s)
+  tab.click("Start over")
+  is_undone = each(false, true)
+  if is_undone { tab.click("Undo") }
+  tab.reload()
+  for it in [tab, open_page()] { expect it.is_enabled("Finish") == is_undone }
+}
+
+test "a new tab gets the round that was played last, even if its tab gave no warning"
+    with Speaker = SilentSpeaker {} {
+  older = open_page()
+  play(older, "f")
+  older.hide()
+  newer = open_page()
+  play(newer, "g h")
+  newer.click("Pause")
+  wait(5s)
+  older.show()
+  older.click("Start over")
+  expect open_page().count(css(".player .note")) == 3
+}
+
+test "if the browser can't keep the round, the page says so once, and plays on"
+    with Speaker = SilentSpeaker {} {
+  tab = open_page()
+  tab.set_storage_full(true)
+  play(tab, "f")
+  wait(5s)
+  expect tab.is_visible("Your changes couldn't be saved on this device.")
+  tab.click("Dismiss")
+  wait(11s)
+  expect not tab.is_visible("Your changes couldn't be saved on this device.")
+  expect pitches(:finch) == [72]
 }

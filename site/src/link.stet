@@ -1,4 +1,4 @@
-// Writes a finished round as text for a link, and reads it back. The text has three lists of
+// Writes a round as text, for a link or to be kept, and reads it back. The text has three lists of
 // numbers: the setup, the notes that were played, and the ending. Links outlive the page's
 // versions, so a new scale or shift mustn't change the numbers of the old ones.
 import ./ending { Ending }
@@ -10,19 +10,31 @@ import ./setup { Gap, Setup, Shift, Tempo, Transform, followers }
 // Keys are numbered from 1, which leaves this for a rest.
 const rest_number = 0
 
-// Returns none if the round has no ending.
+// A link holds only a round that has an ending, so these two return none for any other.
 pub fn encode(round: Round) -> Text? {
-  ending = try round.ending
-  played = round.melody.presses.filter(press => press.start < ending.start())
-  lists = [setup_numbers(round.setup), melody_numbers(played), ending_numbers(ending)]
+  if round.ending is none { none } else { to_text(round) }
+}
+
+pub fn decode(text: Str) -> Round? {
+  round = try from_text(text)
+  if round.ending is none { none } else { round }
+}
+
+// If the round has no ending, the last list is empty.
+pub fn to_text(round: Round) -> Text {
+  phrase_start = round.ending?.start() else round.melody.end()
+  played = round.melody.presses.filter(press => press.start < phrase_start)
+  ending = round.ending.map(ending_numbers) else []
+  lists = [setup_numbers(round.setup), melody_numbers(played), ending]
   lists.map(numbers => numbers.map(number => "{number}").join("-")).join("_")
 }
 
 // Anyone can write a link, so its ending is checked like any other.
-pub fn decode(text: Str) -> Round? {
+pub fn from_text(text: Str) -> Round? {
   [setup, played, ending] = text.split('_').list() else return none
   var round =
     Round(try read_setup(try numbers_in(setup)), melody: try read_melody(try numbers_in(played)))
+  if ending.is_empty() { return round }
   if round.end_with(try read_ending(try numbers_in(ending))) { round } else { none }
 }
 

@@ -1,9 +1,9 @@
 import ./search { find_ending }
 import ./tunes { Gesture, ragged_tune, tune }
 
-test "a finished round reads back as it was" (setup: Setup, gestures: List<Gesture>) {
+test "a round reads back as it was" (setup: Setup, gestures: List<Gesture>) {
   var round = Round(setup, melody: ragged_tune(gestures))
-  expect encode(round) is none
+  expect encode(round) is none and from_text(to_text(round)) == round
   ending = find_ending(round, round.melody.end()) else return
   expect round.end_with(ending)
   expect encode(round) is some(text) and decode(text) == round
@@ -21,6 +21,7 @@ test "a link that's cut short, out of range or ends away from home is refused" {
       "",
       "__",
       "80-1-1-8-16-0_8-0-220-6-20",
+      "80-1-1-8-16-0_8-0-220-6-20-220_",
       "80-1-1-8-16-0_8-0-220-6-20-220_2-6",
       "80-0-1-8-16-0_8-0-220-6-20-220_2-6-4",
       "80-1-1-8-16-0_8-0-0-6-20-220_2-6-4",

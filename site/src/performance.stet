@@ -18,6 +18,8 @@ pub type Performance {
   pub readonly round: Round,
   pub readonly now: Size = 0,
   pub readonly is_replay: Bool,
+  // Whether she has played a key in it, as she hasn't in a friend's round or the bare example.
+  pub readonly is_her_own: Bool = false,
   held: Press? = none,
   sent_until: Size = 0,
 }
@@ -34,6 +36,14 @@ spec fn Performance.presses(self) -> [Press] { @round.melody.presses }
 
 pub fn Performance.new(take round: Round) -> Performance {
   Performance { is_replay: round.ending is not none, round }
+}
+
+pub fn Performance.left_at(take round: Round, now: Size, is_replay: Bool) -> Performance {
+  Performance { round, now, is_replay, is_her_own: true }
+}
+
+pub fn Performance.rewound(self) -> Performance {
+  Performance { ..Performance(@round), is_her_own: @is_her_own }
 }
 
 pub fn Performance.held_key(self) -> Key? { @held?.key }
@@ -59,6 +69,7 @@ pub fn Performance.press(edit self, key: Key) {
   press = Press { key, start: @now, end: @now + 1 }
   @now += 1
   @held = press
+  @is_her_own = true
   @round.play(press)
 }
 

@@ -101,8 +101,8 @@ pub fn decline_ending() {
   resend()
 }
 
-pub fn play_from_start(take round: Round) {
-  restore(Performance(round))
+pub fn play_from_start(take other: Performance) {
+  restore(other.rewound())
   resume()
 }
 

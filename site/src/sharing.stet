@@ -3,24 +3,29 @@ import browser
 import icons { Icon }
 import router
 import widgets/toasts
+import ./keeping
 import ./link
 import ./performance { Performance }
+import ./round { Round }
 import ./session
 
 // The round is in the address's fragment, which a browser never sends to a server.
 const prefix = "round="
 
 live fragment = router.fragment()
+pub live linked_round = round_in(@fragment)
+
+fn round_in(text: Str) -> Round? { link.decode(try text.strip_prefix(prefix)) }
 
 task open_link {
   restart on @fragment
 
-  text = @fragment.strip_prefix(prefix) else return
-  if link.decode(text) is some(round) {
+  if @linked_round is some(round) {
+    keeping.keep()
     session.restore(Performance(round))
     session.skip_to_end()
     toasts.show("This link holds a round. Press Listen to hear it.")
-  } else {
+  } else if @fragment.starts_with(prefix) {
     toasts.show(
       "The round in this link couldn't be read. It may have been cut short.",
       kind: :error,

@@ -3,6 +3,8 @@ import icons { Icon }
 import ./beats { coming_beat }
 import ./example
 import ./harmony { steps_due }
+import ./keeping
+import ./performance { Performance }
 import ./pitch { Step }
 import ./recording { SaveSoundButton }
 import ./session
@@ -10,6 +12,7 @@ import ./setup { followers }
 import ./sharing { CopyLinkButton }
 
 fn start_over() {
+  keeping.forget()
   session.clear()
   sharing.forget_link()
 }
@@ -70,7 +73,7 @@ view PlayingButtons() {
   }
 
   if session.phase == :ready {
-    <button on.click={session.play_from_start(example.frere_jacques())}>
+    <button on.click={session.play_from_start(Performance(example.frere_jacques()))}>
       <Icon name={icons.music}/>"Hear an example"
     </button>
   } else {
@@ -95,7 +98,7 @@ view PauseButton() {
 view AfterButtons() {
   <CopyLinkButton/>
   <SaveSoundButton/>
-  <button on.click={session.play_from_start(session.performance.round)}>
+  <button on.click={session.play_from_start(session.performance)}>
     <Icon name={icons.play}/>"Listen"
   </button>
   <button class="primary" on.click={start_over()}>"New round"</button>

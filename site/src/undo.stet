@@ -10,7 +10,10 @@ pub action offer(cleared: Performance) {
 
   count = cleared.round.melody.presses.size
   if count == 0 { return }
-  if await toasts.show_with_button("A round of {count.with_noun("note", "notes")} is cleared.", "Undo") {
+  if await toasts.show_with_button(
+    "A round of {count.with_noun("note", "notes")} is cleared.",
+    "Undo",
+  ) {
     session.restore(cleared)
     sharing.forget_link()
   }
