@@ -85,6 +85,30 @@ const cases = {
     expectNotes(await recordUntil(3), [[60, 0, 0.44], [62, 0.5, 0.8], [67, 0.8, 0.8]]);
   },
 
+  async "a tap on a trackpad is heard, though its button is down for no time"() {
+    click("Metronome");
+    await point("mouse", "sol", 0, 0);
+    expectNotes(await recordUntil(4), [[67, 0, 0.06], [67, 3, 3.06]]);
+  },
+
+  async "the first touch is heard once the finger lifts, and the round starts with it"() {
+    device.isLocked = true;
+    await point("touch", "sol", 0, 0.6);
+    await point("touch", "do", 1.5, 2);
+    const sound = await recordUntil(3);
+    expectNotes(sound, [[67, 0.6, 0.9], [60, 1.5, 2]]);
+    expectClicks(sound, [["strong", 0.6], ["weak", 1.35], ["weak", 2.1], ["weak", 2.85]]);
+  },
+
+  async "through wireless headphones, Listen doesn't swallow the first note"() {
+    device.latency = 0.2;
+    location.hash = "round=80-1-0-8-16-0_8-0-60_6-8-6-6-4";
+    while (!document.querySelector(".phrase")) await settle();
+    await until(0);
+    click("Listen");
+    expectNotes(await recordUntil(1.5), [[67, 0.2, 0.39], [67, 0.95, 1.14]]);
+  },
+
   async "a stall makes the round late, but skips and hurries no note"() {
     click("Metronome");
     await play("f", 0, 0.4);
@@ -136,5 +160,5 @@ addEventListener("load", async () => {
 
   const isLast = number === Object.keys(cases).length - 1;
   const report = JSON.stringify({ title, failure: errors.join("\n"), isLast });
-  location.search = new URLSearchParams(isLast ? { report } : { report, case: number + 1 });
+  location.href = `?${new URLSearchParams(isLast ? { report } : { report, case: number + 1 })}`;
 });

@@ -8,6 +8,7 @@ const device = {
   latency: 0, // how long its sound takes to reach the ear
   block: 0.01, // its clock moves on by this much at a time, as a real one does
   frame: 1 / 60,
+  isLocked: false, // a browser allows no sound until a key or button goes down, or a finger lifts
   recordingLength: 14,
 };
 
@@ -24,6 +25,14 @@ window.requestAnimationFrame = (callback) => {
   return frameCount;
 };
 
+let timerCount = 0;
+const timers = new Map();
+window.clearTimeout = (id) => timers.delete(id);
+window.setTimeout = (callback, delay = 0) => {
+  timers.set(++timerCount, { at: now + delay / 1000, callback });
+  return timerCount;
+};
+
 // Like a phone's, this is suspended until the page resumes it.
 let audio = null;
 window.AudioContext = class extends OfflineAudioContext {
@@ -37,6 +46,7 @@ window.AudioContext = class extends OfflineAudioContext {
   }
 
   async resume() {
+    if (device.isLocked) await new Promise(() => {});
     this.startedAt ??= now;
   }
 
@@ -85,16 +95,26 @@ let origin = null;
 async function until(seconds) {
   origin ??= now;
   await settle();
-  while (nextFrameAt <= origin + seconds) {
-    now = Math.max(now, nextFrameAt);
-    nextFrameAt = now + device.frame;
-    const callbacks = [...frameRequests.values()];
-    frameRequests.clear();
-    for (const callback of callbacks) callback(1000 * now);
+  for (let next = nextEvent(); next.at <= origin + seconds; next = nextEvent()) {
+    now = Math.max(now, next.at);
+    timers.delete(next.id);
+    next.callback();
     await settle();
   }
 
   now = Math.max(now, origin + seconds);
+}
+
+function nextEvent() {
+  const waiting = [...timers].map(([id, timer]) => ({ id, ...timer }));
+  return [{ at: nextFrameAt, callback: runFrame }, ...waiting].sort((a, b) => a.at - b.at)[0];
+}
+
+function runFrame() {
+  nextFrameAt = now + device.frame;
+  const callbacks = [...frameRequests.values()];
+  frameRequests.clear();
+  for (const callback of callbacks) callback(1000 * now);
 }
 
 function stallUntil(seconds) {
@@ -111,6 +131,18 @@ async function play(letter, from, to) {
   sendKey("keydown", letter);
   await until(to);
   sendKey("keyup", letter);
+}
+
+// `pointerType` is "mouse", "touch" or "pen".
+async function point(pointerType, name, from, to) {
+  const key = document.querySelector(`.key[aria-label="${name}"]`);
+  const send = (type) => key.dispatchEvent(new PointerEvent(type, { pointerType, pointerId: 1, bubbles: true }));
+  await until(from);
+  if (pointerType === "mouse") device.isLocked = false;
+  send("pointerdown");
+  await until(to);
+  device.isLocked = false;
+  send("pointerup");
 }
 
 function click(label) {
