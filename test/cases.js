@@ -146,6 +146,37 @@ const cases = {
   },
 };
 
+// However a key is played, and however briefly, she hears it, and then hears Jay sing just that.
+for (const way of ["keyboard", "mouse", "touch", "pen"]) {
+  for (const held of [0, 0.02, 0.4]) {
+    cases[`a first and a second note are heard and followed, by ${way} for ${held} s`] = async () => {
+      device.isLocked = true;
+      click("Metronome");
+      for (const [letter, name, at] of [["k", "sol", 0], ["h", "mi", 1.5]]) {
+        await (way === "keyboard" ? play(letter, at, at + held) : point(way, name, at, at + held));
+      }
+
+      const length = Math.max(held, 0.06);
+      const first = way === "touch" || way === "pen" ? [67, held, held + 0.3] : [67, 0, length];
+      const played = [first, [64, 1.5, 1.5 + length]];
+      const followed = played.map(([pitch, start, end]) => [pitch, start + 3, end + 3]);
+      expectNotes(await recordUntil(5.5), [...played, ...followed]);
+    };
+  }
+}
+
+// Whatever the page plays from the start is heard whole, however long it takes to reach the ear.
+for (const latency of [0, 0.1, 0.25]) {
+  cases[`the example is heard from its start, with a delay of ${latency} s`] = async () => {
+    device.latency = latency;
+    click("Metronome");
+    await until(0);
+    click("Hear an example");
+    const wanted = [60, 62].map((pitch, i) => [pitch, latency + 0.5 * i, latency + 0.5 * i + 0.44]);
+    expectNotes(await recordUntil(latency + 1), wanted);
+  };
+}
+
 // Each case has a fresh page, and reports to live_sound.py in the address of the next.
 localStorage.clear();
 sessionStorage.clear();

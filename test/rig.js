@@ -122,6 +122,7 @@ function stallUntil(seconds) {
 }
 
 function sendKey(type, letter) {
+  device.isLocked = false;
   const key = { key: letter, code: `Key${letter.toUpperCase()}`, bubbles: true, cancelable: true };
   document.getElementById("page").dispatchEvent(new KeyboardEvent(type, key));
 }
