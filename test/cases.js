@@ -82,7 +82,7 @@ const cases = {
     await until(0);
     click("Hear an example");
     await play("k", 0.8, 0.8);
-    expectNotes(await recordUntil(3), [[60, 0, 0.44], [62, 0.5, 0.8], [67, 0.8, 0.8]]);
+    expectNotes(await recordUntil(3), [[60, 0, 0.44], [62, 0.5, 0.8], [67, 0.8, 0.86]]);
   },
 
   async "a tap on a trackpad is heard, though its button is down for no time"() {

@@ -4,6 +4,11 @@ import ./harmony { Color, key_color }
 import ./pitch { Key, highest_key, lowest_key }
 import ./session
 
+// A trackpad's tap takes no time, and a note that short would stop before it could be heard.
+const shortest_note = 60ms
+
+const tapped_note = 300ms
+
 // The computer's home row, from the lowest key to the highest. A key is found by its `code`, which
 // is its position, so that the row is in order on any layout.
 data Letter { code: Text, label: Text }
@@ -15,13 +20,35 @@ const home_row: List<Letter> = "A S D F G H J K L".words()
 live melody = session.performance.round.melody
 live beat = coming_beat(session.now)
 
+var pressed_at = Clock.monotonic()
+
 fn key_for(event: KeyEvent) -> Key? {
   Key.of(lowest_key + try home_row.find_where(letter => letter.code == event.code))
 }
 
+fn press(key: Key) {
+  release_after.stop()
+  session.press(key)
+  @pressed_at = Clock.monotonic()
+}
+
+// Ends the note once it has lasted `length`, which may be at once.
+action release_after(key: Key, length: Duration) {
+  restart if running
+
+  remaining = length - (Clock.monotonic() - @pressed_at)
+  if remaining > 0s { await sleep(remaining) }
+  session.release(key)
+}
+
+// A key that another has taken over from mustn't displace that one's release.
+fn lift(key: Key) {
+  if session.performance.held_key() == key { release_after(key, shortest_note) }
+}
+
 // Playing takes the focus off the last control that was used, which frees Space and Enter.
 fn strike(key: Key) {
-  session.press(key)
+  press(key)
   Window.focus("page")
 }
 
@@ -33,16 +60,13 @@ pub fn key_down(event: KeyEvent) {
 }
 
 pub fn key_up(event: KeyEvent) {
-  if key_for(event) is some(key) { session.release(key) }
+  if key_for(event) is some(key) { lift(key) }
 }
 
 // A screen reader or the Enter key clicks a button without holding it down.
-action tap(key: Key) {
-  restart if running
-
-  session.press(key)
-  await sleep(300ms)
-  session.release(key)
+fn tap(key: Key) {
+  press(key)
+  release_after(key, tapped_note)
 }
 
 pub view Keyboard() {
@@ -71,8 +95,8 @@ view KeyButton(note: Key) {
     on.mousedown.prevent={}
     // With this handler, the key hears its release even if the pointer has slid off it.
     on.pointermove={}
-    on.pointerup={session.release(note)}
-    on.pointercancel={session.release(note)}
+    on.pointerup={lift(note)}
+    on.pointercancel={lift(note)}
     on.contextmenu.prevent={}
     on.click={if event.click_count == 0 { tap(note) }}
   >

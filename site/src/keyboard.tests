@@ -126,7 +126,7 @@ test "a click plays one note, and so does Enter on a key that has the focus" {
   wait(1s)
   tab.press_in("mi", "enter")
   wait(1s)
-  expect heard(:player) == ["62 at 0.00", "stop at 0.00", "64 at 1.00", "stop at 1.30"]
+  expect heard(:player) == ["62 at 0.00", "stop at 0.06", "64 at 1.00", "stop at 1.30"]
 }
 
 test "a hidden tab lets go of its key, and waits for the player to come back" {
@@ -140,4 +140,14 @@ test "a hidden tab lets go of its key, and waits for the player to come back" {
   play(tab, "g")
   wait(3s)
   expect heard(:jay) == ["60 at 63.00", "stop at 64.00", "62 at 64.00", "stop at 64.50"]
+}
+
+test "a quick tap's late release never cuts short the next note, even on the same key" {
+  tab = open_page()
+  if each(true, false) { tab.click("do") } else { tab.press_in("do", "enter") }
+  wait(20ms)
+  tab.key_down("f")
+  wait(1s)
+  tab.key_up("f")
+  expect heard(:player) == ["60 at 0.00", "stop at 1.02"]
 }
