@@ -36,6 +36,11 @@ pub BrowserSpeaker is Speaker {
     browser_speaker.last_change.fill(time)
     output.synth.hush(time)
   }
+
+  fn is_asleep(self) -> Bool {
+    output = browser_speaker.audio else return window.supports("AudioContext")
+    output.context.state != :running
+  }
 }
 
 fn start_audio() -> Audio? {
@@ -48,7 +53,7 @@ fn start_audio() -> Audio? {
   @audio
 }
 
-// A touch doesn't unlock sound until the finger lifts, so the first try may never be answered.
+// A try that the browser doesn't allow is never answered, and mustn't hold up the next.
 action wake(context: AudioContext) {
   restart if running
 

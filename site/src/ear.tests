@@ -9,6 +9,7 @@ pub SilentSpeaker is Speaker {
   fn sing(self, _voice: Voice, _pitch: Int?, _at: F64) {}
   fn click(self, _is_strong: Bool, _at: F64) {}
   fn hush(self, _at: F64) {}
+  fn is_asleep(self) -> Bool { false }
 }
 
 data Change { order: Int, at: F64, pitch: Int? = none, is_hush: Bool = false }

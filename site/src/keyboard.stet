@@ -3,6 +3,7 @@ import ./beats { coming_beat }
 import ./harmony { Color, key_color }
 import ./pitch { Key, highest_key, lowest_key }
 import ./session
+import ./speaker { Speaker }
 
 // A trackpad's tap takes no time, and a note that short would stop before it could be heard.
 const shortest_note = 60ms
@@ -84,19 +85,40 @@ fn advice(key: Key) -> Color? {
 view KeyButton(note: Key) {
   live color = advice(note)
 
+  // A finger wakes the speaker only as it lifts, so a note that began sooner would never be heard.
+  var is_waiting_for_lift = false
+
+  fn pointer_down(event: PointerEvent) {
+    @is_waiting_for_lift = (event.touch or event.pen) and Speaker.is_asleep()
+    if not @is_waiting_for_lift { strike(note) }
+  }
+
+  fn pointer_up() {
+    if @is_waiting_for_lift {
+      @is_waiting_for_lift = false
+      strike(note)
+      release_after(note, tapped_note)
+    } else {
+      lift(note)
+    }
+  }
+
   <button
     class="plain key"
     data-color={@color?.name}
     disabled={session.ending is not none}
-    class.down={session.performance.singing(:player) == note}
+    class.down={@is_waiting_for_lift or session.performance.singing(:player) == note}
     aria-label={session.setup.scale.key_name(note)}
     aria-describedby="color-{note - lowest_key}"
-    on.pointerdown={if event.button == 0 { strike(note) }}
+    on.pointerdown={if event.button == 0 { pointer_down(event) }}
     on.mousedown.prevent={}
     // With this handler, the key hears its release even if the pointer has slid off it.
     on.pointermove={}
-    on.pointerup={lift(note)}
-    on.pointercancel={lift(note)}
+    on.pointerup={pointer_up()}
+    on.pointercancel={
+      @is_waiting_for_lift = false
+      lift(note)
+    }
     on.contextmenu.prevent={}
     on.click={if event.click_count == 0 { tap(note) }}
   >

@@ -9,6 +9,9 @@ pub port Speaker {
 
   // Silences every voice, and forgets the sounds that were to come after `at`.
   hush(at: F64)
+
+  // A browser keeps the speaker asleep until a key or a button goes down, or a finger lifts.
+  is_asleep() -> Bool
 }
 
 pub fn seconds_now() -> F64 { F64(Clock.monotonic_micros()) / 1_000_000.0 }
