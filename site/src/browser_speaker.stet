@@ -41,6 +41,8 @@ pub BrowserSpeaker is Speaker {
     output = browser_speaker.audio else return window.supports("AudioContext")
     output.context.state != :running
   }
+
+  fn delay(self) -> F64 { latency((start_audio() else return 0.0).context) }
 }
 
 fn start_audio() -> Audio? {
@@ -63,6 +65,9 @@ action wake(context: AudioContext) {
 // A sound is sent early by as long as it takes to reach the ear, so that it keeps time with the
 // picture and with the player, even through wireless headphones.
 fn audio_time(context: AudioContext, at: F64) -> F64 {
-  latency = if context.supports("outputLatency") { context.output_latency } else { 0.0 }
-  context.current_time + max(0.0, at - seconds_now() - latency)
+  context.current_time + max(0.0, at - seconds_now() - latency(context))
+}
+
+fn latency(context: AudioContext) -> F64 {
+  if context.supports("outputLatency") { context.output_latency } else { 0.0 }
 }

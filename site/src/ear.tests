@@ -10,6 +10,7 @@ pub SilentSpeaker is Speaker {
   fn click(self, _is_strong: Bool, _at: F64) {}
   fn hush(self, _at: F64) {}
   fn is_asleep(self) -> Bool { false }
+  fn delay(self) -> F64 { 0.0 }
 }
 
 data Change { order: Int, at: F64, pitch: Int? = none, is_hush: Bool = false }

@@ -59,13 +59,14 @@ pub fn pause_or_resume() {
   if @phase == :paused { resume() } else { pause() }
 }
 
-fn resume() {
+fn resume(after_seconds: F64 = 0.0) {
   if @phase == :playing { return }
 
   // The speaker's first call can take a tenth of a second, which mustn't make the first note late.
   Speaker.hush(seconds_now())
   @phase = :playing
   set_clock()
+  @origin += after_seconds
   resend()
 }
 
@@ -103,7 +104,9 @@ pub fn decline_ending() {
 
 pub fn play_from_start(take other: Performance) {
   restore(other.rewound())
-  resume()
+
+  // Notes that were due before any sound could reach the ear would be lost.
+  resume(after_seconds: Speaker.delay())
 }
 
 pub fn skip_to_end() {

@@ -12,6 +12,9 @@ pub port Speaker {
 
   // A browser keeps the speaker asleep until a key or a button goes down, or a finger lifts.
   is_asleep() -> Bool
+
+  // How many seconds a sound takes to reach the ear.
+  delay() -> F64
 }
 
 pub fn seconds_now() -> F64 { F64(Clock.monotonic_micros()) / 1_000_000.0 }
