@@ -8,7 +8,7 @@ live sentence = describe()
 
 fn describe() -> Text {
   if session.found_no_ending {
-    return "No ending of {longest_phrase} beats or fewer brings everyone home from here. Play on for a while with do, mi and sol, or bring the voices closer, and try again."
+    return "No ending of {longest_phrase} beats or fewer brings everyone home from here. Play on for a while with do, mi and sol, on the beat, or bring the voices closer, and try again."
   }
 
   match session.phase {

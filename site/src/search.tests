@@ -1,3 +1,4 @@
+import ./melody { Melody, Press }
 import ./setup { Setup }
 import ./tunes { Gesture, ragged_tune, tune }
 
@@ -58,4 +59,16 @@ test "the search finds the one beat on which two distant followers pass through 
   keys[23] = 2
   ending = find_ending(Round(Setup { gap: 8 }, melody: tune(keys)), 24 * 240 - 20)
   expect ending?.last_beat() == 15 + 24
+}
+
+test "a distant follower can end on a note that was played on the beat, but not on a short, late one" {
+  lateness = each(0, 59, 60)
+  var melody = Melody()
+  for beat in 0..30 {
+    start = beat * 240 + lateness
+    melody.play(Press { key: 2 * (beat % 3), start, end: start + 150 })
+  }
+
+  ending = find_ending(Round(Setup { gap: 8 }, melody: melody), 30 * 240)
+  expect (ending is none) == (lateness == 60)
 }
