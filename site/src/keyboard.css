@@ -9,12 +9,13 @@
 
 /* The three colors differ in brightness and in the shape of their lamp, and not only in hue. */
 .key {
+  position: relative;
   display: flex;
   flex-direction: column;
   align-items: center;
   gap: 4px;
   min-width: 0;
-  height: clamp(7.5rem, 18vh, 10.5rem);
+  height: clamp(8.25rem, 18vh, 10.5rem);
   padding: 14px 0 10px;
   border-radius: 6px 6px 16px 16px;
   background-color: #2c2950;
@@ -27,6 +28,9 @@
 .key[data-color="sweet"] { background-color: var(--sweet); color: var(--on-sweet); box-shadow: 0 0 26px #7ee8b455 }
 .key[data-color="tense"] { background-color: var(--tense); color: var(--on-tense) }
 .key[data-color="harsh"] { background-color: var(--harsh); color: var(--on-harsh) }
+
+/* A warned key keeps its color, but is shaded and striped, and doesn't glow. */
+.key.warned:not(.down) { background-image: var(--stripes); box-shadow: none }
 .key:disabled { opacity: 1; cursor: default }
 .key.down { background-color: var(--player); color: #2b2140; box-shadow: 0 0 36px #fff1d099; translate: 0 4px }
 
@@ -38,6 +42,21 @@
 }
 
 .color { font-size: clamp(0.58rem, 1.5vw, 0.78rem) }
+/* This comes and goes while a key is down, so a finger has to land on the key and not on it. */
+.countdown {
+  display: flex;
+  align-items: center;
+  padding: 1px clamp(2px, 0.6vw, 8px);
+  border-radius: 6px;
+  background: var(--background);
+  color: #fff;
+  font-size: clamp(0.85rem, 1.6vw, 1rem);
+  line-height: 1.25;
+  white-space: pre;
+  pointer-events: none;
+}
+
+.countdown :global(svg) { width: 0.75em; height: 0.75em; fill: currentColor; color: var(--clash) }
 .syllable { margin-top: auto; font: italic 600 clamp(1rem, 2.6vw, 1.7rem) / 1.1 var(--font-heading) }
 
 kbd { min-width: 1.6em; border: 1px solid; background: none; box-shadow: none; color: inherit; opacity: 0.8; text-align: center }

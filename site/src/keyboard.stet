@@ -1,9 +1,11 @@
-// The keys, colored for the coming beat, and the three ways to play them.
+// The keys, colored and warned for the coming beat, and the three ways to play them.
+import icons { Icon }
 import ./beats { coming_beat }
 import ./harmony { Color, key_color }
 import ./pitch { Key, highest_key, lowest_key }
 import ./session
 import ./speaker { Speaker }
+import ./warning { Warning, key_warning }
 
 // A trackpad's tap takes no time, and a note that short would stop before it could be heard.
 const shortest_note = 60ms
@@ -20,6 +22,11 @@ const home_row: List<Letter> = "A S D F G H J K L".words()
 
 live melody = session.performance.round.melody
 live beat = coming_beat(session.now)
+
+// What a key shows for the coming beat.
+data Advice { color: Color? = none, warning: Warning? = none }
+
+live advice = List.filled_by(home_row.size, place => advice_for(lowest_key + place))
 
 var pressed_at = Clock.monotonic()
 
@@ -76,14 +83,22 @@ pub view Keyboard() {
   </div>
 }
 
-// The page plays an ending itself, so the keys then have no advice to give.
-fn advice(key: Key) -> Color? {
-  if session.ending is not none { return none }
-  key_color(session.setup, @melody, key, @beat)
+fn advice_for(key: Key) -> Advice {
+  // The page plays an ending itself, so the keys then have no advice to give.
+  if session.ending is not none { return Advice {} }
+  color = key_color(session.setup, @melody, key, @beat)
+  if color == :harsh { return Advice { color } }
+  Advice { color, warning: key_warning(session.setup, @melody, key, @beat) }
+}
+
+fn spoken(warning: Warning) -> Text {
+  delay = warning.in_beats.with_noun("beat", "beats")
+  "{warning.ahead.label} and {warning.behind.label} clash in {delay}"
 }
 
 view KeyButton(note: Key) {
-  live color = advice(note)
+  live color = @advice[note - lowest_key].color
+  live warning = @advice[note - lowest_key].warning
 
   // A finger wakes the speaker only as it lifts, so a note that began sooner would never be heard.
   var is_waiting_for_lift = false
@@ -106,10 +121,11 @@ view KeyButton(note: Key) {
   <button
     class="plain key"
     data-color={@color?.name}
+    class.warned={@warning is not none}
     disabled={session.ending is not none}
     class.down={@is_waiting_for_lift or session.performance.singing(:player) == note}
     aria-label={session.setup.scale.key_name(note)}
-    aria-describedby="color-{note - lowest_key}"
+    aria-describedby="color-{note - lowest_key} warning-{note - lowest_key}"
     on.pointerdown={if event.button == 0 { pointer_down(event) }}
     on.mousedown.prevent={}
     // With this handler, the key hears its release even if the pointer has slid off it.
@@ -124,6 +140,12 @@ view KeyButton(note: Key) {
   >
     <span class="lamp"></span>
     <span class="color" id="color-{note - lowest_key}">{@color?.name else ""}</span>
+    if @warning is some(warning) {
+      <span class="countdown" aria-hidden="true">
+        <Icon name={icons.zap}/><span class="wide-only">" in "</span><b>"{warning.in_beats}"</b>
+      </span>
+    }
+    <span class="sr-only" id="warning-{note - lowest_key}">{@warning.map(spoken) else ""}</span>
     <span class="syllable">{session.setup.scale.syllable(note)}</span>
     <kbd>{home_row[note - lowest_key].label}</kbd>
   </button>

@@ -51,4 +51,29 @@ pub fn play(tab: BrowserTab, letters: Str) {
 // Returns the colors of do, re, mi, fa, sol, la and ti.
 pub fn colors(tab: BrowserTab) -> Text { tab.texts(css(".key .color"))[3..10].join(" ") }
 
+// Returns each warned key's name, its description for a screen reader, and the number on it.
+pub fn warnings(tab: BrowserTab) -> List<Text> {
+  var found = List<Text>()
+  for number in 1..=11 {
+    key = ".key:nth-child({number})"
+    if tab.count(css("{key}.warned")) == 0 {
+      expect tab.count(css("{key} .countdown")) == 0
+      expect tab.texts(css("{key} .sr-only")).join("").is_empty()
+      continue
+    }
+
+    name = tab.attribute(css(key), "aria-label") else panic("a key has a name")
+    ids = tab.attribute(css(key), "aria-describedby") else panic("a key has a description")
+    description = ids.words().list().flat_map(id => tab.texts(css("#{id}"))).join(", ")
+    found.push("{name}: {description} ({tab.texts(css("{key} .countdown b")).join("")})")
+  }
+
+  found
+}
+
+// Returns the harsh keys, from the lowest.
+pub fn harsh_keys(tab: BrowserTab) -> Text {
+  tab.texts(css("[data-color=harsh] .syllable")).join(" ")
+}
+
 pub fn caption(tab: BrowserTab) -> Text { tab.texts(css(".caption")).join("") }

@@ -1,0 +1,61 @@
+import test_tabs { in_row, wait }
+import ./ear { SilentSpeaker }
+import ./player { beat, harsh_keys, open_page, play, warnings }
+import ./speaker { Speaker }
+
+with test_tabs, Speaker = SilentSpeaker {}
+
+test "a sweet key is warned if the birds would clash over it, with who and when" {
+  tab = open_page()
+  tab.type("Jay's pitch", "A fifth higher")
+  play(tab, "f")
+  wait(beat * 2)
+  expect warnings(tab).is_empty()
+  wait(beat)
+  expect warnings(tab) == [
+    "low ti: sweet, Martin and Finch clash in 8 beats (8)",
+    "mi: sweet, Jay and Martin clash in 4 beats (4)",
+    "ti: sweet, Martin and Finch clash in 8 beats (8)",
+  ]
+
+  wait(beat * 4)
+  expect warnings(tab) == ["mi: sweet, Jay and Finch clash in 4 beats (4)"]
+  expect harsh_keys(tab) == "ti ti"
+}
+
+test "a harsh key shows no warning, though the birds would clash over it too" {
+  tab = open_page()
+  play(tab, "f")
+  wait(beat * 3)
+  expect harsh_keys(tab) == "ti ti" and warnings(tab).is_empty()
+}
+
+test "a note that's held over counts, and Martin's clash is given before Finch's" {
+  tab = open_page()
+  tab.type("Voices enter", "2")
+  tab.click(in_row("Jay", "Upside down"))
+  tab.key_down("j")
+  wait(beat * 3 - 50ms)
+  tab.key_up("j")
+  wait(beat)
+  expect harsh_keys(tab) == "ti mi ti"
+  expect warnings(tab) == [
+    "low la: sweet, Jay and Martin clash in 2 beats (2)",
+    "la: sweet, Jay and Martin clash in 2 beats (2)",
+  ]
+}
+
+test "warnings follow a change of setup, Finish and Keep playing at once" {
+  tab = open_page()
+  play(tab, "f")
+  wait(beat * 3)
+  tab.type("Jay's pitch", "A fifth higher")
+  shown = warnings(tab)
+  expect shown.size == 3
+  tab.click("Finish")
+  expect warnings(tab).is_empty()
+  tab.click("Keep playing")
+  expect warnings(tab) == shown
+  tab.type("Jay's pitch", "The same pitch")
+  expect warnings(tab).is_empty()
+}
