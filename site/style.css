@@ -12,6 +12,7 @@
   --on-sweet: #08301f;
   --on-tense: #241500;
   --on-harsh: #ffb3b8;
+  --notice: #ffd48a;
   --clash: #ff6b5e;
   --stripes: repeating-linear-gradient(-45deg, #00000052 0 6px, #00000024 6px 12px);
 

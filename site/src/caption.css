@@ -11,4 +11,4 @@
   text-wrap: balance;
 }
 
-.notice { background: #ffd48a; color: #241500 }
+.notice { background: var(--notice); color: #241500 }

@@ -1,5 +1,7 @@
 // One sentence over the score that says what's happening.
+import ./beats { coming_beat }
 import ./ending { longest_phrase }
+import ./keyboard
 import ./melody { ticks_per_beat }
 import ./session
 import ./setup { followers }
@@ -28,6 +30,10 @@ fn describe_ending() -> Text? {
 fn describe_playing() -> Text {
   if session.performance.is_playing_itself() {
     return "This is Frère Jacques. Play any key to take over, or turn a bird upside down."
+  }
+
+  if keyboard.should_rest {
+    return "Every key would clash, so rest on beat {coming_beat(session.now) + 1}."
   }
 
   beat = session.now / ticks_per_beat

@@ -31,6 +31,7 @@
 
 /* A warned key keeps its color, but is shaded and striped, and doesn't glow. */
 .key.warned:not(.down) { background-image: var(--stripes); box-shadow: none }
+.warned .color { border-radius: 4px; background-color: inherit }
 .key:disabled { opacity: 1; cursor: default }
 .key.down { background-color: var(--player); color: #2b2140; box-shadow: 0 0 36px #fff1d099; translate: 0 4px }
 

@@ -27,6 +27,7 @@ live beat = coming_beat(session.now)
 data Advice { color: Color? = none, warning: Warning? = none }
 
 live advice = List.filled_by(home_row.size, place => advice_for(lowest_key + place))
+pub live should_rest = @advice.all(it => it.color == :harsh or it.warning is not none)
 
 var pressed_at = Clock.monotonic()
 

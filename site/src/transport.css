@@ -2,6 +2,7 @@
 .transport { display: grid; grid-template-columns: minmax(0, 1fr) auto; align-items: center; gap: 4px 16px }
 .outlook { display: flex; align-items: center; gap: 12px; height: 2.5rem; padding-inline: 4px; white-space: nowrap }
 .count { flex: 0 0 6.8rem; font-variant-numeric: tabular-nums }
+.rest { border-radius: 4px; background: var(--notice); box-shadow: 0 0 0 4px var(--notice); color: #241500 }
 .due { flex: 0 1 8rem; overflow: hidden; text-overflow: ellipsis }
 i { font: italic 600 clamp(0.95rem, 1.7vw, 1.2rem) / 1.2 var(--font-heading) }
 .phrase { color: var(--player); white-space: normal; word-spacing: 0.2em }

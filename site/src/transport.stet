@@ -4,6 +4,7 @@ import ./beats { coming_beat }
 import ./example
 import ./harmony { steps_due }
 import ./keeping
+import ./keyboard
 import ./performance { Performance }
 import ./pitch { Step }
 import ./recording { SaveSoundButton }
@@ -56,7 +57,13 @@ fn spelled(steps: [Step]) -> Text {
 view NotesDue() {
   live beat = coming_beat(session.now)
 
-  <span class="muted count">"Due on beat {@beat + 1}"</span>
+  // The caption says this too, but only when it has nothing else to say.
+  if keyboard.should_rest {
+    <strong class="count rest">"Rest on beat {@beat + 1}"</strong>
+  } else {
+    <span class="muted count">"Due on beat {@beat + 1}"</span>
+  }
+
   for voice in followers {
     steps = steps_due(session.setup, session.performance.round.melody, voice, @beat)
     <span class="due {voice.name}">"{voice.label} " <i>{spelled(steps)}</i></span>

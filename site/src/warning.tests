@@ -1,6 +1,6 @@
-import test_tabs { in_row, wait }
-import ./ear { SilentSpeaker }
-import ./player { beat, harsh_keys, open_page, play, warnings }
+import test_tabs { css, in_row, wait }
+import ./ear { SilentSpeaker, pitches }
+import ./player { beat, caption, harsh_keys, open_page, play, warnings }
 import ./speaker { Speaker }
 
 with test_tabs, Speaker = SilentSpeaker {}
@@ -58,4 +58,28 @@ test "warnings follow a change of setup, Finish and Keep playing at once" {
   expect warnings(tab) == shown
   tab.type("Jay's pitch", "The same pitch")
   expect warnings(tab).is_empty()
+}
+
+test "when every key is harsh or warned the page advises a rest, but any key still plays" {
+  tab = open_page()
+  tab.type("Voices enter", "1")
+  tab.click(in_row("Jay", "Upside down"))
+  play(tab, "f j")
+  expect not tab.screen().lower_ascii().contains("rest on")
+  play(tab, ";")
+  expect harsh_keys(tab) == "ti mi ti" and warnings(tab).size == 8
+  expect warnings(tab)[0].ends_with("Jay and Martin clash in 1 beat (1)")
+  expect caption(tab) == "Every key would clash, so rest on beat 4."
+  expect tab.texts(css(".count")) == ["Rest on beat 4"]
+
+  tab.click("Finish")
+  expect not tab.screen().lower_ascii().contains("rest on")
+  tab.click("Keep playing")
+  tab.click("Pause")
+  expect tab.texts(css(".count")) == ["Rest on beat 4"]
+
+  (name, pitch) = each(("do", 60), ("mi", 64))
+  tab.click(name)
+  wait(beat / 8)
+  expect pitches(:player) == [60, 65, 71, pitch]
 }
