@@ -24,7 +24,14 @@ pub fn coming_beat(now: Int) -> Int {
   (now - leeway).floor_div(ticks_per_beat) + 1
 }
 
+// This is `is_due` for proofs, whose numbers can't overflow.
+pub spec fn falls_on(note: Note, beat: Int) -> Bool {
+  note.start < beat * 240 + 180 and (note.start >= beat * 240 - 60 or note.end > beat * 240 + 60)
+}
+
 pub fn is_due(note: Note, beat: Int) -> Bool {
+  claim result == falls_on(note, beat)
+
   // However short a note is, it's due on any beat whose middle half it touches.
   claim if note.start < beat * 240 + 180 and note.end > beat * 240 + 60 { result }
 
@@ -39,6 +46,15 @@ pub fn is_due(note: Note, beat: Int) -> Bool {
 
   first = beat_of(note.start)
   first == beat or (first < beat and note.end > just_after(beat))
+}
+
+// Returns the last beat that a note is due on.
+pub fn last_beat_of(note: Note) -> Int {
+  claim every beat: Int {
+    falls_on(note, beat) == (beat_of(note.start) <= beat <= result)
+  }
+
+  max(beat_of(note.start), coming_beat(note.end - 1) - 1)
 }
 
 // No note slips between two beats, where it would color no key.

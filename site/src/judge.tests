@@ -1,5 +1,5 @@
-// Judges endings as README.md describes them, without asking the round, and holds the search to
-// that.
+// Judges clashes and endings as README.md describes them, without asking the round, and holds the
+// search to that.
 import random
 import ./melody { Melody, Press }
 import ./pitch { Scale }
@@ -24,6 +24,27 @@ fn is_harsh(setup: Setup, presses: [Press], played: Press) -> Bool {
   [1, 2, 3].any(place => presses.any(press => {
     apart = setup.scale.pitch(played.key) - setup.scale.pitch(step_sung(setup, place, press.key))
     is_on_beat(press, played.start / 240 - place * setup.gap) and apart.floor_mod(12) is 1 | 6 | 11
+  }))
+}
+
+// Returns the presses that clash on `beat`, each with the place of the voice that has it then.
+// `last` is the ending's last beat, if there is one.
+pub fn clashing(setup: Setup, presses: [Press], last: Int?, beat: Int) -> List<(Int, Press)> {
+  var due = List<(Int, Press)>()
+  for place in 0..4 {
+    for press in presses {
+      if last is some(end) and (beat > end or press.start >= (end - place * setup.gap) * 240 + 60) {
+        continue
+      }
+
+      if is_on_beat(press, beat - place * setup.gap) { due.push((place, press)) }
+    }
+  }
+
+  due.filter(((place, press)) => due.any(((other_place, other)) => {
+    apart = setup.scale.pitch(step_sung(setup, place, press.key))
+      - setup.scale.pitch(step_sung(setup, other_place, other.key))
+    place != other_place and apart.floor_mod(12) is 1 | 6 | 11
   }))
 }
 
