@@ -1,5 +1,6 @@
 // Chooses the stretch of time and pitch that the score shows.
 import ./canon { Note }
+import ./clash { Clash }
 import ./melody { ticks_per_beat }
 import ./pitch { Step, highest_key, lowest_key }
 import ./setup { Setup, Voice }
@@ -44,6 +45,20 @@ pub fn Frame.slurs(self, notes: [Note]) -> Text {
   }
 
   path
+}
+
+// Returns an SVG path that zigzags up a clash's first beat, from its lowest note to its highest.
+pub fn Frame.bolt(self, clash: Clash) -> Text {
+  steps = clash.notes.map(sung => sung.note.step).sorted()
+  (lowest, highest) = (steps[0], steps[steps.size - 1])
+  middle = clash.from * ticks_per_beat + ticks_per_beat / 3
+  var path = "M{middle} {@percent_down(lowest)}"
+  for step in lowest + 1..highest {
+    sway = if step % 2 == 0 { ticks_per_beat / 5 } else { -ticks_per_beat / 5 }
+    path.add("L{middle + sway} {@percent_down(step)}")
+  }
+
+  "{path}L{middle} {@percent_down(highest)}"
 }
 
 // Says how far each bird stands behind the present moment, so that none hides another.

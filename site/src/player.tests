@@ -71,6 +71,19 @@ pub fn warnings(tab: BrowserTab) -> List<Text> {
   found
 }
 
+// Returns the beats that the score marks, counting from 1.
+pub fn marked_beats(tab: BrowserTab) -> List<Int> {
+  var beats = List<Int>()
+  for number in 1..=tab.count(css(".clash")) {
+    band = css(".clash:nth-of-type({number}) .band")
+    [x, width] = ["x", "width"].filter_map(name => tab.attribute(band, name)?.to_int())
+      else panic("a band has its place")
+    for marked in x / 240..(x + width) / 240 { beats.push(marked + 1) }
+  }
+
+  beats
+}
+
 // Returns the harsh keys, from the lowest.
 pub fn harsh_keys(tab: BrowserTab) -> Text {
   tab.texts(css("[data-color=harsh] .syllable")).join(" ")

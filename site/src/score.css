@@ -32,7 +32,7 @@
 .now { stroke: #fff1d088; stroke-width: 1.5 }
 
 /* Each part is nudged a little, so that two voices on one note both show. */
-.part { transform: translateY(calc(var(--nudge) * 1px)) }
+.part, .nudged { transform: translateY(calc(var(--nudge) * 1px)) }
 .player { --nudge: 0 }
 .jay { --nudge: 0.9 }
 .martin { --nudge: -0.9 }
@@ -43,6 +43,12 @@
 .note { stroke: currentColor; stroke-width: var(--note-width); stroke-linecap: round; opacity: 0.9 }
 .sky:not(.finished) .note.sung { opacity: 0.4 }
 .playing .note.sounding { stroke-width: calc(var(--note-width) * 1.4); opacity: 1 }
+
+/* The band's outline keeps it in sight when a long round leaves each beat less than a pixel. */
+.band { fill: var(--clash); fill-opacity: 0.22; stroke: var(--clash); stroke-opacity: 0.55 }
+.bolt { fill: none; stroke: #ffd9d4; stroke-width: 1.5 }
+.ring { stroke: #fff; stroke-width: calc(var(--note-width) + 7px); stroke-linecap: round }
+.gap { stroke: var(--harsh); stroke-width: calc(var(--note-width) + 4px); stroke-linecap: round }
 
 .perch {
   position: absolute;

@@ -1,7 +1,8 @@
 // The round as a picture: time runs from left to right, and each voice's bird perches on its note.
 // Across, the drawing's units are ticks. Down, they're hundredths of its height.
-import ./beats { coming_beat }
+import ./beats { coming_beat, leeway }
 import ./bird { Bird }
+import ./clash { Clash, clashes }
 import ./example
 import ./framing
 import ./melody { ticks_per_beat }
@@ -21,6 +22,14 @@ live frame = if session.phase == :finished {
   framing.around(session.setup, session.now)
 }
 
+// The beats in view change far less often than the frame does.
+live first_beat = @frame.from.floor_div(ticks_per_beat)
+live last_beat = @frame.to.floor_div(ticks_per_beat)
+
+// The preview is no part of the round, so it gets no marks.
+live played = session.performance.round
+live marked = clashes(@played, @first_beat - 1, @last_beat + 2)
+
 pub view Score() {
   <div class="sky {session.phase.name}" role="img" aria-label="The notes of all four voices">
     <Hills/>
@@ -33,6 +42,7 @@ pub view Score() {
       >
         if session.phase != :finished { <Beats/> }
         <Highlights/>
+        for clash in @marked key clash.from { <Mark clash={clash}/> }
         for voice in Voice.all.reversed() { <Part voice={voice}/> }
       </svg>
       <Birds/>
@@ -82,6 +92,24 @@ view Highlights() {
     coming = coming_beat(session.now) * ticks_per_beat
     <rect class="coming" x={coming} width={ticks_per_beat} y="-50" height="200"/>
   }
+}
+
+view Mark(clash: Clash) {
+  (from, to) = (clash.from * ticks_per_beat, clash.to * ticks_per_beat)
+
+  <g class="clash">
+    <rect class="band" x={from} width={to - from} y="-50" height="200"/>
+    <path class="bolt" d={@frame.bolt(clash)}/>
+    for i, sung in clash.notes key i {
+      // A note that's held beyond the clash is ringed only where it clashes.
+      (start, end) = (max(sung.note.start, from - leeway), min(sung.note.end, to))
+      y = @frame.percent_down(sung.note.step)
+      <g class="nudged {sung.voice.name}">
+        <line class="ring" x1={start} x2={end} y1={y} y2={y}/>
+        <line class="gap" x1={start} x2={end} y1={y} y2={y}/>
+      </g>
+    }
+  </g>
 }
 
 view Part(voice: Voice) {

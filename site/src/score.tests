@@ -1,12 +1,24 @@
 import test_tabs { BrowserTab, css, wait }
-import ./player { beat, open_page, play }
+import ./player { beat, marked_beats, open_page, play }
 
 // These use the real speaker, so they also show that Web Audio accepts what it's sent.
 with test_tabs
 
 // Reads a note back off the drawing, whose 24 steps run from 14 at the top to -10 at the bottom.
 fn drawn(tab: BrowserTab, voice: Voice, number: Int) -> Text {
-  note = css(".part.{voice.name} .note:nth-of-type({number})")
+  line_at(tab, ".part.{voice.name} .note:nth-of-type({number})")
+}
+
+// Returns the notes that a mark rings, each after its voice.
+fn ringed(tab: BrowserTab, number: Int) -> List<Text> {
+  Voice.all.filter_map(voice => {
+    ring = ".clash:nth-of-type({number}) .{voice.name} .ring"
+    if tab.count(css(ring)) == 0 { none } else { some("{voice.name} {line_at(tab, ring)}") }
+  })
+}
+
+fn line_at(tab: BrowserTab, selector: Str) -> Text {
+  note = css(selector)
   [start, end, y] = ["x1", "x2", "y1"].filter_map(name => tab.attribute(note, name)?.to_float())
     else panic("a note has its coordinates")
   "{(14.0 - y * 0.24).round().to_int() else 99} from {start.to_fixed(0)} to {end.to_fixed(0)}"
@@ -47,4 +59,45 @@ test "a finished round is shown whole, with each bird on the wire of its last no
   // The wires are numbered upward from the lowest sol.
   expect perches == [4, 5, 2, 9]
   expect perches.map(wire => labels[wire]) == ["do", "mi", "mi", "sol"]
+}
+
+test "a clash to come is marked as soon as its note is played, and follows the setup" {
+  tab = open_page()
+  tab.type("Jay's pitch", "A fifth higher")
+  play(tab, "f")
+  wait(beat * 3)
+  expect marked_beats(tab).is_empty()
+  tab.key_down("h")
+  expect marked_beats(tab) == [9]
+  wait(500ms)
+  tab.key_up("h")
+  expect marked_beats(tab) == [9]
+  expect ringed(tab, 1) == ["jay 6 from 1920 to 2080", "martin -7 from 1920 to 2080"]
+  tab.type("Jay's pitch", "The same pitch")
+  expect marked_beats(tab).is_empty()
+}
+
+test "her own clash is marked too, and stays marked once it's past" {
+  tab = open_page()
+  play(tab, "f")
+  wait(beat * 3)
+  play(tab, ";")
+  expect marked_beats(tab) == [5, 9, 13]
+  expect ringed(tab, 1) == ["player 6 from 960 to 1120", "jay 0 from 960 to 1120"]
+  expect ringed(tab, 2) == ["jay 6 from 1920 to 2080", "martin -7 from 1920 to 2080"]
+  expect ringed(tab, 3) == ["martin -1 from 2880 to 3040", "finch 7 from 2880 to 3040"]
+  wait(beat * 6)
+  expect marked_beats(tab) == [5, 9, 13]
+}
+
+test "a held note is marked on every beat that it clashes on, and the preview on none" {
+  tab = open_page()
+  tab.type("Voices enter", "1")
+  tab.type("Jay's pitch", "A fourth higher")
+  expect tab.count(css(".note")) > 0 and marked_beats(tab).is_empty()
+  tab.key_down("j")
+  wait(beat * 6)
+  tab.key_up("j")
+  expect marked_beats(tab) == [2, 3, 4, 5, 6, 7]
+  expect ringed(tab, 1) == ["player 3 from 180 to 480", "jay 6 from 240 to 480"]
 }
