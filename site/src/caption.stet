@@ -1,11 +1,13 @@
-// One sentence over the score that says what's happening.
+// A sentence or two over the score that say what's happening.
 import ./beats { coming_beat }
+import ./clash { count_clashing_beats }
 import ./ending { longest_phrase }
 import ./keyboard
 import ./melody { ticks_per_beat }
 import ./session
 import ./setup { followers }
 
+live round = session.performance.round
 live sentence = describe()
 
 fn describe() -> Text {
@@ -21,8 +23,14 @@ fn describe() -> Text {
 }
 
 fn describe_ending() -> Text? {
-  beat = (try session.ending).last_beat() + 1
-  if session.phase == :finished { return "Everyone came home together on beat {beat}." }
+  ending = try session.ending
+  beat = ending.last_beat() + 1
+  if session.phase == :finished {
+    count = count_clashing_beats(@round, ending)
+    clashes = if count == 0 { "no clash" } else { "a clash on {count.with_noun("beat", "beats")}" }
+    return "Everyone came home together on beat {beat}. The round has {clashes}."
+  }
+
   if session.performance.is_replay { return "Here's the whole round." }
   "Here's an ending, played for you. Everyone reaches the home chord on beat {beat}."
 }

@@ -2,7 +2,9 @@
 // that an ending leaves out is in no clash.
 import ./beats { beat_of, falls_on, last_beat_of }
 import ./canon { Note }
+import ./ending { Ending }
 import ./harmony { blend }
+import ./melody { ticks_per_beat }
 import ./pitch { Scale }
 import ./round { Round }
 import ./setup { Voice }
@@ -181,4 +183,9 @@ pub fn clashes(round: Round, from: Int, to: Int) -> List<Clash> {
   }
 
   found
+}
+
+// Counts the beats that have a clash, from the first to the close.
+pub fn count_clashing_beats(round: Round, ending: Ending) -> Int {
+  clashes(round, 0, ending.close() / ticks_per_beat).sum(clash => clash.to - clash.from)
 }

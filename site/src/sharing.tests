@@ -1,6 +1,6 @@
 import test_tabs { css, wait }
 import ./ear { SilentSpeaker, heard }
-import ./player { caption, open_page }
+import ./player { caption, marked_beats, open_page }
 import ./speaker { Speaker }
 
 with test_tabs, Speaker = SilentSpeaker {}
@@ -9,7 +9,7 @@ const address = "/#round=80-1-1-8-16-0_8-0-220-6-20-220_2-6-4"
 
 test "a link opens its round, which can be heard and passed on" {
   tab = open_page(address: address)
-  expect caption(tab) == "Everyone came home together on beat 4."
+  expect caption(tab) == "Everyone came home together on beat 4. The round has no clash."
   tab.click("Copy link")
   expect tab.copied() is some(copied) and copied.starts_with("http") and copied.ends_with(address)
   tab.click("Listen")
@@ -37,4 +37,17 @@ test "a link's phrase is spelled in its own scale, rests and all, and is what's 
   wait(7s)
   expect heard(:player).filter(change => not change.starts_with("stop"))
     == ["60 at 0.00", "67 at 1.50", "63 at 2.25", "63 at 3.00", "60 at 3.75"]
+}
+
+test "an old link keeps its ending though the birds clash in it, and says where they do" {
+  tab = open_page(address: "/#round=80-4-0-2-16-0_8-0-160-9-80-160-7-80-160_4-4-1-2-1-2-3-4-3-4")
+  expect tab.texts(css(".phrase")) == ["do sol la sol la ti do ti do"]
+  expect caption(tab) == "Everyone came home together on beat 13. The round has a clash on 1 beat."
+  expect marked_beats(tab) == [11]
+}
+
+test "a finished round counts each beat of a held clash once, however many voices are in it" {
+  tab = open_page(address: "/#round=80-1-0-4-16-0_7-0-1440_10-8-6-5-4")
+  expect caption(tab).ends_with("The round has a clash on 6 beats.")
+  expect marked_beats(tab) == [2, 3, 4, 5, 6, 7]
 }

@@ -37,7 +37,7 @@ test "Finish plays the phrase that it shows, and all four voices stop together o
 
   // Finish came on the seventh beat, which is a rest, and the last chord takes three beats.
   last_beat = pitches(:player).size + 1
-  expect caption(tab) == "Everyone came home together on beat {last_beat}."
+  expect caption(tab) == "Everyone came home together on beat {last_beat}. The round has no clash."
   expect tab.attribute(css(".chord"), "x") == "{(last_beat - 1) * 240}"
   wait(beat * 13)
   clicks = Speaker.click.calls.map(call => call.args.at)
