@@ -1,12 +1,13 @@
 // Searches for a closing phrase. It first tries every way of placing the few notes that will be in
 // the last chord, for every length of phrase, and then fills the beats between those with a tune.
-// A beat can always be left as a rest, so it's the first stage that decides if there's an ending.
+// A beat can always be left as a rest, and a rest is in no clash, so it's the first stage that
+// decides if there's an ending, and if there's a smooth one.
 import ./beats { beat_of }
 import ./ending { Ending, is_home_chord, longest_phrase }
 import ./pitch { Key, Step, degree, highest_key, is_in_home_chord, lowest_key }
 import ./round { Round }
 import ./setup { Voice }
-import ./taste { Backdrop, chord_cost }
+import ./taste { Backdrop, Cost, chord_cost }
 
 const polishing_passes = 3
 
@@ -20,10 +21,11 @@ pub fn find_ending(round: Round, now: Size) -> Ending? {
   first_beat = beat_of(now) + 1
   backdrop = Backdrop(round, first_beat)
 
-  var best: (Int, List<Key?>)? = none
+  var best: (Cost, List<Key?>)? = none
   for length in 1..=longest_phrase {
     for draft in drafts(round, Ending { first_beat, phrase: List.filled(length, none) }) {
-      cost = (backdrop.cost(draft.phrase) else continue) + chord_cost(draft.chord)
+      var cost = backdrop.cost(draft.phrase) else continue
+      cost.taste += chord_cost(draft.chord)
       if best is some((lowest, _)) and lowest <= cost { continue }
       best = (cost, draft.phrase)
     }
@@ -74,13 +76,20 @@ fn filled_in(backdrop: Backdrop, outline: [Key?]) -> List<Key?> {
     }
   }
 
+  // Keeping clear of clashes can leave only awkward keys, but even those make more of a tune.
+  for position in reverse 0..outline.size {
+    if phrase[position] is none { improve(backdrop, edit phrase, position, takes_any: true) }
+  }
+
   phrase
 }
 
-// Changes one beat of the phrase to whichever key sounds best there.
-fn improve(backdrop: Backdrop, edit phrase: List<Key?>, position: Int) {
+// Changes one beat of the phrase to whichever key sounds best there, and never adds a clash. With
+// `takes_any`, that key needn't sound better than what's there.
+fn improve(backdrop: Backdrop, edit phrase: List<Key?>, position: Int, takes_any: Bool = false) {
   var best = phrase[position]
   var lowest = backdrop.cost(phrase) else panic("a phrase is never left with a harsh key")
+  if takes_any { lowest.taste = Int.max_value() }
   for key in lowest_key..=highest_key {
     phrase[position] = key
     if backdrop.cost(phrase) is some(cost) and cost < lowest {

@@ -1,5 +1,6 @@
+import ./judge { clashing, spares_the_phrase }
 import ./melody { Melody, Press }
-import ./setup { Setup }
+import ./setup { Setup, Transform }
 import ./tunes { Gesture, ragged_tune, tune }
 
 // Asks the round itself about every phrase that has notes only where the last chord needs them.
@@ -71,4 +72,18 @@ test "a distant follower can end on a note that was played on the beat, but not 
 
   ending = find_ending(Round(Setup { gap: 8 }, melody: melody), 30 * 240)
   expect (ending is none) == (lateness == 60)
+}
+
+test "the only smooth ending may be one that stops just before a clashing note is sung" {
+  var melody = Melody()
+  melody.play(Press { key: 2, start: 0, end: 100 })
+  melody.play(Press { key: 3, start: 100, end: 170 })
+  setup = Setup { gap: 6, martin: Transform { shift: :fifth_up }, finch: Transform {} }
+  var round = Round(setup, melody: melody)
+  ending = find_ending(round, 480) else panic("there's an ending")
+  expect round.end_with(ending) and ending.last_beat() == 18
+  expect spares_the_phrase(setup, round.melody.presses, 3, 18)
+
+  // Finch's fa is due on that beat, and would clash if it were sung.
+  expect clashing(setup, round.melody.presses, none, 18).has((3, melody.presses[1]))
 }

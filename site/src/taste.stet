@@ -1,7 +1,8 @@
 // Scores closing phrases, so that the search can choose among those that would do. A lower cost is
-// better. The numbers are a matter of taste, and no rule depends on them.
+// better. Clashes come first. The other numbers are a matter of taste, and no rule depends on them.
+import ./beats { is_due, just_after }
 import ./ending { longest_phrase }
-import ./harmony { blend, roughest, steps_due }
+import ./harmony { blend, roughest }
 import ./pitch { Key, Scale, Step, degree }
 import ./round { Round }
 import ./setup { Setup, followers }
@@ -12,23 +13,36 @@ const rest_cost = 14
 // A phrase that's shorter than this sounds abrupt.
 const unhurried_length = 4
 
+// `clashes` counts the beats on which a note of the phrase is in one, so it's 0 if that's smooth.
+// Costs are compared by it first, since no tune makes up for a clash.
+pub data Cost { clashes: Int, taste: Int }
+Cost is Ordered
+
 // What a phrase will be heard against. For each of its beats, `due` has the notes that the
-// followers still owe from before it.
-pub type Backdrop { setup: Setup, last_key: Key?, due: List<List<Step>> }
+// followers still owe from before it, and `on_time` has those that are sung even if it's the last.
+pub type Backdrop { setup: Setup, last_key: Key?, due: List<List<Step>>, on_time: List<List<Step>> }
 
 pub fn Backdrop.new(round: Round, first_beat: Int) -> Backdrop {
-  due = List.filled_by(longest_phrase, position => {
-    followers.flat_map(voice => steps_due(round.setup, round.melody, voice, first_beat + position))
-  })
+  notes = followers.flat_map(voice => round.part(voice))
+  var due = List<List<Step>>(), on_time = List<List<Step>>()
+  for beat in first_beat..first_beat + longest_phrase {
+    owed = notes.filter(note => is_due(note, beat))
+    due.push(owed.map(note => note.step))
+    on_time.push(owed.filter(note => note.start < just_after(beat)).map(note => note.step))
+  }
 
-  Backdrop { setup: round.setup, last_key: round.melody.presses.last()?.key, due }
+  Backdrop { setup: round.setup, last_key: round.melody.presses.last()?.key, due, on_time }
 }
 
 // Returns none if the phrase plays a harsh key.
-pub fn Backdrop.cost(self, phrase: [Key?]) -> Int? {
+pub fn Backdrop.cost(self, phrase: [Key?]) -> Cost? {
   var total = tune_cost(@last_key, phrase) + 3 * rest_cost * max(0, unhurried_length - phrase.size)
+  var clashes = 0
   for position, choice in phrase {
     var steps = @followers_at(phrase, position)
+    copies = steps[@due[position].size..]
+    sung = if position == phrase.size - 1 { @on_time[position] } else { @due[position] }
+    if has_clash(@setup.scale, copies, sung) { clashes += 1 }
     if choice is some(key) {
       if roughest(@setup.scale, key, steps) == :harsh { return none }
       steps.push(key)
@@ -37,9 +51,19 @@ pub fn Backdrop.cost(self, phrase: [Key?]) -> Int? {
     total += friction(@setup.scale, steps)
   }
 
-  total
+  Cost { clashes, taste: total }
 }
 
+// Whether a bird's copy of a phrase's note meets another copy, or an older note, harshly. A bird
+// that has reached the phrase owes no older note, so these are always two voices.
+fn has_clash(scale: Scale, copies: [Step], older: [Step]) -> Bool {
+  copies.any(one => {
+    copies.any(other => blend(scale, one, other) == :harsh)
+      or older.any(other => blend(scale, one, other) == :harsh)
+  })
+}
+
+// Returns the notes that are owed at `position`, and then the birds' copies of the phrase's.
 fn Backdrop.followers_at(self, phrase: [Key?], position: Int) -> List<Step> {
   var steps = @due[position]
   for voice in followers {
