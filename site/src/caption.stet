@@ -1,6 +1,6 @@
 // A sentence or two over the score that say what's happening.
 import ./beats { coming_beat }
-import ./clash { count_clashing_beats }
+import ./clash { count_clashing_beats, is_smooth }
 import ./ending { longest_phrase }
 import ./keyboard
 import ./melody { ticks_per_beat }
@@ -8,6 +8,8 @@ import ./session
 import ./setup { followers }
 
 live round = session.performance.round
+live is_ending_rough = @round.ending is some(ending) and not is_smooth(@round, ending)
+live is_offer_rough = not session.performance.is_replay and @is_ending_rough
 live sentence = describe()
 
 fn describe() -> Text {
@@ -17,6 +19,7 @@ fn describe() -> Text {
 
   match session.phase {
     :ready => "Play any key to begin. The birds will follow you like this."
+    :paused if @is_offer_rough => "Paused. In this ending, the birds will clash on the way."
     :paused => "Paused."
     :playing | :finished => describe_ending() else describe_playing()
   }
@@ -32,6 +35,10 @@ fn describe_ending() -> Text? {
   }
 
   if session.performance.is_replay { return "Here's the whole round." }
+  if @is_offer_rough {
+    return "Here's an ending, but the birds will clash on the way. Everyone gets home on beat {beat}."
+  }
+
   "Here's an ending, played for you. Everyone reaches the home chord on beat {beat}."
 }
 

@@ -189,3 +189,46 @@ pub fn clashes(round: Round, from: Int, to: Int) -> List<Clash> {
 pub fn count_clashing_beats(round: Round, ending: Ending) -> Int {
   clashes(round, 0, ending.close() / ticks_per_beat).sum(clash => clash.to - clash.from)
 }
+
+// Whether no note of the closing phrase is in a clash, in any voice. The page asks this of the round
+// itself, so what it says doesn't depend on the search.
+pub fn is_smooth(round: Round, ending: Ending) -> Bool {
+  require round.ending == ending
+  claim result == every voice: Voice {
+    every note in round.part(voice) {
+      note.start < (ending.first_beat + Int(voice) * round.setup.gap) * 240
+        or every beat: Int { not is_clashing(round, voice, note, beat) }
+    }
+  }
+
+  // No note is due after the close.
+  prove every voice: Voice {
+    every note in round.part(voice) { note.start < note.end <= (ending.last_beat() + 3) * 240 }
+  }
+
+  found = clashes(round, ending.first_beat, ending.close() / ticks_per_beat)
+  prove every voice: Voice {
+    every note in round.part(voice) {
+      every beat: Int {
+        if beat >= ending.first_beat and is_clashing(round, voice, note, beat) {
+          any clash in found { clash.notes.has(Sung { voice, note }) }
+        }
+      }
+    }
+  }
+
+  for clash in found {
+    for sung in clash.notes {
+      delay = round.setup.beats_behind(sung.voice) * ticks_per_beat
+      if sung.note.start >= ending.start() + delay { return false }
+    }
+  }
+
+  prove every clash in found {
+    every sung in clash.notes {
+      sung.note.start < (ending.first_beat + Int(sung.voice) * round.setup.gap) * 240
+    }
+  }
+
+  true
+}

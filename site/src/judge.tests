@@ -1,6 +1,7 @@
 // Judges clashes and endings as README.md describes them, without asking the round, and holds the
 // search to that.
 import random
+import ./clash { is_smooth }
 import ./melody { Melody, Press }
 import ./pitch { Scale }
 import ./round { Round }
@@ -166,7 +167,9 @@ test "the search finds a smooth ending just when there is one, and rests only wh
     ending = find_ending(round, melody.end()) else continue
     expect round.end_with(ending)
     first = Int(ending.first_beat)
-    if spares_the_phrase(setup, round.melody.presses, first, ending.last_beat()) {
+    is_spared = spares_the_phrase(setup, round.melody.presses, first, ending.last_beat())
+    expect is_smooth(round, ending) == is_spared
+    if is_spared {
       expect not could_fill_a_rest(setup, round.melody.presses, first, ending.last_beat())
     } else {
       rough += 1

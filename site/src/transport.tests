@@ -1,6 +1,6 @@
-import test_tabs { BrowserTab, becomes_true, css, wait }
+import test_tabs { BrowserTab, becomes_true, css, in_row, wait }
 import ./ear { SilentSpeaker, heard, pitches }
-import ./player { beat, caption, open_page, play }
+import ./player { beat, caption, marked_beats, open_page, play }
 import ./setup { Voice }
 import ./speaker { Speaker }
 
@@ -143,4 +143,44 @@ test "a pause in mid-note silences the follower, who picks the note up afterward
   tab.click("Resume")
   wait(1s)
   expect heard(:jay) == ["60 at 3.00", "stop at 3.20", "60 at 4.20", "stop at 4.50"]
+}
+
+test "Finish passes over an ending in which the birds would clash" {
+  tab = open_page()
+  tab.type("Jay's pitch", "A fifth higher")
+  play(tab, "k l j")
+  tab.click("Finish")
+  expect caption(tab).starts_with("Here's an ending") and not caption(tab).contains("clash")
+  expect not tab.has_text(css(".phrase"), "–") and marked_beats(tab).is_empty()
+  expect becomes_true(beat * 21, () => tab.is_visible("New round"))
+  expect caption(tab).ends_with("The round has no clash.") and marked_beats(tab).is_empty()
+}
+
+test "a clash between notes that she had already played doesn't count against an ending" {
+  tab = open_page()
+  tab.type("Jay's pitch", "A fifth higher")
+  play(tab, "f")
+  wait(beat * 3)
+  play(tab, "h")
+  tab.click("Finish")
+  expect caption(tab).starts_with("Here's an ending") and not caption(tab).contains("clash")
+  expect becomes_true(beat * 21, () => tab.is_visible("New round"))
+  expect caption(tab).ends_with("a clash on 1 beat.") and marked_beats(tab) == [9]
+}
+
+test "when no ending is smooth Finish offers one, and says so for as long as it's on offer" {
+  tab = open_page()
+  tab.type("Voices enter", "6")
+  tab.type("Jay's pitch", "A fourth higher")
+  tab.click(in_row("Jay", "Upside down"))
+  tab.type("Martin's pitch", "A third lower")
+  play(tab, "k h")
+  tab.click("Finish")
+  expect caption(tab)
+    == "Here's an ending, but the birds will clash on the way. Everyone gets home on beat 19."
+  expect marked_beats(tab) == [13]
+  tab.click("Pause")
+  expect caption(tab) == "Paused. In this ending, the birds will clash on the way."
+  tab.click("Keep playing")
+  expect marked_beats(tab).is_empty() and caption(tab) == "Paused."
 }
