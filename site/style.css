@@ -55,3 +55,13 @@ h1 { color: var(--player); font: italic 600 clamp(1.35rem, 3vw, 1.9rem) / 1.2 va
 .finch { color: var(--finch) }
 
 .stage { position: relative; flex: 1; min-height: max(15rem, 38dvh); max-height: 40rem }
+
+/* On a phone that's held sideways, the score takes what the header, the bar and the keys leave. */
+@media (max-height: 32rem) and (orientation: landscape) {
+  .toasts { --toasts-inset: 4px auto auto 8px }
+  main { gap: 4px; padding-top: 2px }
+  main > header, main > header button { height: 1.75rem; min-height: 0 }
+  h1 { font-size: 1.1rem }
+  hgroup > p { display: none }
+  .stage { flex: none; height: calc(100dvh - 10.75rem); min-height: 6rem }
+}

@@ -1,4 +1,4 @@
-import test_tabs { BrowserTab, css, wait }
+import test_tabs { BrowserTab, css, open_blank_tab, wait }
 import ./player { beat, open_page, play }
 
 // These use the real speaker. A reload hushes it, and a page that's unloading can't reach a fake.
@@ -21,6 +21,69 @@ test "the page fits a small screen, and its keys stay put from the first note to
     expect keys_top(tab) == first_top
     wait(beat * 12)
   }
+}
+
+fn open_phone(width: Int, height: Int) -> BrowserTab {
+  tab = open_blank_tab()
+  if each(true, false) { tab.add_touch_screen() }
+  tab.resize(width, height)
+  tab.visit("/")
+  tab.set_frame_rate(10)
+  tab
+}
+
+fn expect_all_in_view(tab: BrowserTab) {
+  for box in tab.bounding_boxes(css(".sky, .key, .buttons button, .outlook > *")) {
+    expect box.y >= 0.0 and box.y + box.height <= 360.0
+    expect box.x >= 0.0 and box.x + box.width <= 800.0
+  }
+
+  expect tab.bounding_box(css(".sky")).height >= 180.0
+  expect not tab.overflows_horizontally(css("html, .buttons, .outlook"))
+}
+
+test "a phone that's held sideways shows the score, the keys and Finish together" {
+  set_time_limit(120s)
+  tab = open_phone(800, 360)
+  first_top = keys_top(tab)
+  expect_all_in_view(tab)
+  tab.click("do")
+  wait(beat)
+  expect_all_in_view(tab)
+  tab.click("Finish")
+  expect_all_in_view(tab)
+  wait(beat * 20)
+  expect_all_in_view(tab)
+  expect keys_top(tab) == first_top
+
+  // Undo is offered just as she starts to play again.
+  tab.click("New round")
+  wait(1s)
+  expect not tab.bounding_box(css(".toast")).overlaps(tab.bounding_box(css(".keyboard")))
+}
+
+test "the widest warning fits on a phone's key, whichever way the phone is held" {
+  set_time_limit(120s)
+  (width, height) = each((390, 740), (800, 360))
+  tab = open_phone(width, height)
+  tab.type("Voices enter", "8")
+  tab.type("Jay's pitch", "A fifth higher")
+  tab.click("do")
+  wait(beat * 8)
+  expect tab.texts(css(".key:nth-child(3) .countdown b")) == ["16"]
+  key = tab.bounding_box(css(".key:nth-child(3)"))
+  badge = tab.bounding_box(css(".key:nth-child(3) .countdown"))
+  expect key.x <= badge.x and badge.x + badge.width <= key.x + key.width and badge.height >= 16.0
+  for other in tab.bounding_boxes(css(".key:nth-child(3) :is(.color, .syllable)")) {
+    expect not badge.overlaps(other) and other.y + other.height <= key.y + key.height
+  }
+}
+
+test "How it works explains warnings and marks" {
+  tab = open_page()
+  tab.click("How it works")
+  expect tab.has_text(css(".explanation"), "A striped key is a warning")
+  expect tab.has_text(css(".explanation"), "this marks a beat with a clash")
 }
 
 test "random use never breaks the page" {

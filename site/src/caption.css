@@ -12,3 +12,11 @@
 }
 
 .notice { background: var(--notice); color: #241500 }
+
+@media (max-width: 38rem) {
+  .caption { font-size: 0.875rem }
+}
+
+@media (max-height: 32rem) and (orientation: landscape) {
+  .caption { top: 2px; padding-block: 1px; font-size: 0.8rem }
+}

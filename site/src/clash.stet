@@ -190,8 +190,8 @@ pub fn count_clashing_beats(round: Round, ending: Ending) -> Int {
   clashes(round, 0, ending.close() / ticks_per_beat).sum(clash => clash.to - clash.from)
 }
 
-// Whether no note of the closing phrase is in a clash, in any voice. The page asks this of the round
-// itself, so what it says doesn't depend on the search.
+// Whether no note of the closing phrase is in a clash, in any voice. The page asks this of the
+// round itself, so what it says doesn't depend on the search.
 pub fn is_smooth(round: Round, ending: Ending) -> Bool {
   require round.ending == ending
   claim result == every voice: Voice {

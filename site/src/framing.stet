@@ -49,16 +49,16 @@ pub fn Frame.slurs(self, notes: [Note]) -> Text {
 
 // Returns an SVG path that zigzags up a clash's first beat, from its lowest note to its highest.
 pub fn Frame.bolt(self, clash: Clash) -> Text {
-  steps = clash.notes.map(sung => sung.note.step).sorted()
-  (lowest, highest) = (steps[0], steps[steps.size - 1])
+  notes = clash.notes.map(sung => sung.note).sorted_by(note => note.step)
+  (lowest, highest) = (notes[0], notes[notes.size - 1])
   middle = clash.from * ticks_per_beat + ticks_per_beat / 3
-  var path = "M{middle} {@percent_down(lowest)}"
-  for step in lowest + 1..highest {
+  var path = "M{middle.clamp(lowest.start, lowest.end)} {@percent_down(lowest.step)}"
+  for step in lowest.step + 1..highest.step {
     sway = if step % 2 == 0 { ticks_per_beat / 5 } else { -ticks_per_beat / 5 }
     path.add("L{middle + sway} {@percent_down(step)}")
   }
 
-  "{path}L{middle} {@percent_down(highest)}"
+  "{path}L{middle.clamp(highest.start, highest.end)} {@percent_down(highest.step)}"
 }
 
 // Says how far each bird stands behind the present moment, so that none hides another.

@@ -44,8 +44,24 @@ view Explanation() {
       <dd>"A semitone or a tritone from one."</dd>
     </dl>
     <p>
+      "The birds can also clash with each other, once they've shifted a note or turned it over."
+    </p>
+    <dl class="legend">
+      <dt class="sweet warned"><span><Icon name={icons.zap}/>"4"</span></dt>
+      <dd>
+        "A striped key is a warning: play it, and two birds will clash that many beats later. "
+        "If every key is harsh or striped, rest for a beat."
+      </dd>
+      <dt class="marked">"red band"</dt>
+      <dd>
+        "On the score, this marks a beat with a clash, past or still to come. "
+        "The notes that clash are ringed, and joined by a jagged line."
+      </dd>
+    </dl>
+    <p>
       "A round never stops by itself. Finish looks for a phrase of up to {longest_phrase} beats "
-      "that lands all four voices on the home chord together, and plays it for you."
+      "that lands all four voices on the home chord together, and plays it for you. "
+      "It picks one whose notes never clash, and tells you if there's no such phrase."
     </p>
     <shortcuts.Sheet commands={commands.list}/>
   </div>

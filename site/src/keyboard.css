@@ -65,3 +65,11 @@ kbd { min-width: 1.6em; border: 1px solid; background: none; box-shadow: none; c
 @media (hover: none) {
   kbd { display: none }
 }
+
+@media (max-height: 32rem) and (orientation: landscape) {
+  .key { display: grid; grid-template: auto 1fr auto / auto auto; justify-content: center; gap: 0 4px; height: 5.25rem; padding: 6px 0 }
+  .lamp { width: 11px; height: 11px }
+  .countdown, .syllable { grid-column: 1 / -1; justify-self: center }
+  .syllable { grid-row: 3; font-size: 1.25rem }
+  kbd { display: none }
+}

@@ -28,7 +28,7 @@
 .beat.strong { stroke: #ffffff20 }
 .coming { fill: #ffffff0f }
 .closing { fill: #c58aff1c }
-.chord { fill: #ff8f7a48 }
+.chord { fill: #7ee8b42e }
 .now { stroke: #fff1d088; stroke-width: 1.5 }
 
 /* Each part is nudged a little, so that two voices on one note both show. */
@@ -60,4 +60,15 @@
 
 @media (prefers-reduced-motion: reduce) {
   .perch { transition: none }
+}
+
+/* The caption takes two lines here, and mustn't hide a mark on the highest note. */
+@media (max-width: 38rem) {
+  .staff { top: 70px }
+}
+
+@media (max-height: 32rem) and (orientation: landscape) {
+  .sky { --bird-size: 20px }
+  .staff { inset: 30px 0 10px }
+  .wire span { font-size: 0.65rem }
 }

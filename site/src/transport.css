@@ -2,7 +2,7 @@
 .transport { display: grid; grid-template-columns: minmax(0, 1fr) auto; align-items: center; gap: 4px 16px }
 .outlook { display: flex; align-items: center; gap: 12px; height: 2.5rem; padding-inline: 4px; white-space: nowrap }
 .count { flex: 0 0 6.8rem; font-variant-numeric: tabular-nums }
-.rest { border-radius: 4px; background: var(--notice); box-shadow: 0 0 0 4px var(--notice); color: #241500 }
+.rest { border-radius: 4px; background: var(--notice); box-shadow: 0 0 0 2px var(--notice); color: #241500; text-align: center }
 .due { flex: 0 1 8rem; overflow: hidden; text-overflow: ellipsis }
 i { font: italic 600 clamp(0.95rem, 1.7vw, 1.2rem) / 1.2 var(--font-heading) }
 .phrase { color: var(--player); white-space: normal; word-spacing: 0.2em }
@@ -21,4 +21,14 @@ i { font: italic 600 clamp(0.95rem, 1.7vw, 1.2rem) / 1.2 var(--font-heading) }
 
 @media (max-width: 27rem) {
   .buttons :global(svg) { display: none }
+}
+
+@media (max-height: 32rem) and (orientation: landscape) {
+  .transport { grid-template-columns: minmax(0, 1fr) auto; column-gap: 8px }
+  .buttons { order: 0 }
+  .buttons :global(button) { flex: none; height: 2.25rem; min-height: 0 }
+}
+
+@media (max-height: 32rem) and (orientation: landscape) and (max-width: 48rem) {
+  .buttons :global(svg), .muted:has(+ .phrase) { display: none }
 }
