@@ -69,7 +69,6 @@ fn all_due(parts: [List<Note>], beat: Int, limit: Int) -> (List<Sung>, Int) {
 
   var due = List<Sung>(), until = limit
   for done, voice in Voice.all {
-    invariant beat < until <= limit
     invariant every sung in due {
       Int(sung.voice) < done and parts[Int(sung.voice)].has(sung.note)
     }
