@@ -67,3 +67,11 @@ pub fn Melody.play(edit self, press: Press) {
   @cut(press.start)
   @presses.push(press)
 }
+
+// Leaves a rest in place of one note.
+pub fn Melody.remove(edit self, position: Int) {
+  require 0 <= position < @presses.size
+  claim @presses == (old @presses)[..position] + (old @presses)[position + 1..]
+
+  _ = @presses.remove(position)
+}

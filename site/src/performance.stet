@@ -18,7 +18,8 @@ pub type Performance {
   pub readonly round: Round,
   pub readonly now: Size = 0,
   pub readonly is_replay: Bool,
-  // Whether she has played a key in it, as she hasn't in a friend's round or the bare example.
+  // Whether she has played a key in it or turned an ending down, as she hasn't in a friend's round
+  // or the bare example.
   pub readonly is_her_own: Bool = false,
   held: Press? = none,
   sent_until: Size = 0,
@@ -29,7 +30,7 @@ pub type Performance {
       and @presses().last() is some(last)
       and (last.key, last.start, last.end) == (press.key, press.start, @now)
   }
-  // No follower is sent a moment that the player could still change.
+  // No follower is sent a moment that the player has yet to play.
   claim @sent_until < @now + 240 or @is_over()
 
 spec fn Performance.presses(self) -> [Press] { @round.melody.presses }
@@ -134,6 +135,18 @@ pub fn Performance.decline_ending(edit self) {
   if not @can_decline() { return }
   @round.drop_ending()
   @round.cut(@now)
+  @is_her_own = true
+}
+
+pub fn Performance.can_take_back(self) -> Bool {
+  @is_her_own and @round.ending is none and not @round.melody.presses.is_empty()
+}
+
+// Takes her last note out of the round, as if she had rested there.
+pub fn Performance.take_back(edit self) {
+  if not @can_take_back() { return }
+  @held = none
+  @round.remove(@round.melody.presses.size - 1)
 }
 
 pub fn Performance.is_over(self) -> Bool {

@@ -68,3 +68,16 @@ test "a stall doesn't stop the note that the player is holding" {
   performance.advance_to(100_000)
   expect cues_of(performance.next_sounds(), :player).is_empty()
 }
+
+test "taking back a held note leaves the one before it as short as that note had cut it" {
+  var performance = Performance(Round(Setup {}))
+  _ = performance.fresh_sounds()
+  performance.press(0)
+  performance.advance_to(60)
+  performance.press(1)
+  performance.advance_to(90)
+  performance.take_back()
+  performance.advance_to(150)
+  expect performance.singing(:player) is none
+  expect performance.round.melody.presses == [Press { key: 0, start: 0, end: 60 }]
+}

@@ -25,7 +25,7 @@ pub fn Round.new(setup: Setup, take melody: Melody = Melody()) -> Round {
   Round { setup, melody, ending: none }
 }
 
-// An ending only suits the notes and the setup that it was found for, so these three do nothing
+// An ending only suits the notes and the setup that it was found for, so these four do nothing
 // while there is one.
 pub fn Round.play(edit self, press: Press) {
   if @ending is none { @melody.play(press) }
@@ -33,6 +33,10 @@ pub fn Round.play(edit self, press: Press) {
 
 pub fn Round.cut(edit self, at: Int) {
   if @ending is none { @melody.cut(at) }
+}
+
+pub fn Round.remove(edit self, position: Int) {
+  if @ending is none { @melody.remove(position) }
 }
 
 pub fn Round.arrange(edit self, setup: Setup) {

@@ -21,6 +21,19 @@ fn Tape.record(edit self, key: Key, start: Int, end: Int) {
   @marks.grow_by(end - @marks.size, :hold(key))
 }
 
+// Wipes the last note that begins before the tick `until`, if there is one.
+fn Tape.wipe_last(edit self, until: Int) -> Bool {
+  start =
+    @marks[..min(until, @marks.size)].find_last_where(mark => mark is :begin(_)) else return false
+  @marks[start] = :rest
+  for tick in start + 1..@marks.size {
+    if @marks[tick] is not :hold(_) { break }
+    @marks[tick] = :rest
+  }
+
+  true
+}
+
 fn Tape.end_with(edit self, ending: Ending) {
   for position, choice in ending.phrase {
     beat = ending.first_beat + position
@@ -78,6 +91,8 @@ data Rehearsal {
   tape: Tape,
   singers: List<Singer> = List.filled(4, Singer {}),
   held: Key? = none,
+  // The notes that begin before this tick are hers.
+  hers_until: Int = 0,
   is_paused: Bool = true,
   hushed_at: Int = 0,
   now: Int = 0,
@@ -128,6 +143,7 @@ fn Rehearsal.press(edit self, key: Key) {
   is_taking_over = @performance.is_playing_itself()
   @performance.press(key)
   @held = key
+  @hers_until = Int.max_value()
   @tape.record(key, @now, @now + 1)
   @singers[0].waiting.retain(cue => cue.at != @now)
   @singers[0].waiting.push(Cue { at: @now, step: key })
@@ -149,6 +165,16 @@ fn Rehearsal.finish(edit self) {
   @resend()
 }
 
+fn Rehearsal.take_back(edit self) {
+  could_take_back = @performance.can_take_back()
+  @performance.take_back()
+  is_wiped = @tape.last_beat is none and @tape.wipe_last(@hers_until)
+  expect could_take_back == is_wiped
+  if not is_wiped { return }
+  @held = none
+  @resend()
+}
+
 type Move =
   | press(Key)
   | release
@@ -161,6 +187,7 @@ type Move =
   | arrange(Setup)
   | finish
   | keep_playing
+  | take_back
 
 fn Rehearsal.make(edit self, move: Move) {
   @frame(0)
@@ -190,10 +217,12 @@ fn Rehearsal.make(edit self, move: Move) {
       if @tape.last_beat is some(beat) and @now < beat * 240 + 60 {
         @tape.last_beat = none
         @tape.marks.truncate(@now)
+        @hers_until = Int.max_value()
       }
 
       @resend()
     }
+    :take_back => @take_back()
   }
 }
 
