@@ -62,6 +62,35 @@ test "a phone that's held sideways shows the score, the keys and Finish together
   expect not tab.bounding_box(css(".toast")).overlaps(tab.bounding_box(css(".keyboard")))
 }
 
+fn expect_the_bar_to_fit(tab: BrowserTab, width: Int) {
+  expect tab.is_visible("Take back")
+  expect not tab.overflows_horizontally(css("html, .buttons, .buttons button, .outlook"))
+  boxes = tab.bounding_boxes(css(".buttons button, .outlook > *"))
+  keys = tab.bounding_box(css(".keyboard"))
+  for i, box in boxes {
+    expect box.x >= 0.0 and box.x + box.width <= F64(width) and not box.overlaps(keys)
+    expect not boxes[..i].any(other => other.overlaps(box))
+  }
+}
+
+test "Take back fits with the other buttons and the longest phrase, at every stage" {
+  set_time_limit(180s)
+  (width, height) = each((390, 740), (800, 360), (340, 740), (820, 740))
+  tab = open_phone(width, height)
+  expect_the_bar_to_fit(tab, width)
+  for label in ["do", "Pause", "Finish"] {
+    tab.click(label)
+    wait(beat)
+    expect_the_bar_to_fit(tab, width)
+  }
+
+  tab.visit("/#round=80-1-0-8-16-0_4-0-220_1-8-8-8-8-8-8-8-8-8-8-8-8-8-6-6-4")
+  expect tab.texts(css(".phrase"))[0].words().list().size == 16
+  expect_the_bar_to_fit(tab, width)
+  tab.click("Listen")
+  expect_the_bar_to_fit(tab, width)
+}
+
 test "the widest warning fits on a phone's key, whichever way the phone is held" {
   set_time_limit(120s)
   (width, height) = each((390, 740), (800, 360))

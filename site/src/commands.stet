@@ -2,9 +2,10 @@
 import widgets/shortcuts { Command, Listener }
 import ./session
 
-pub type Shortcut = pause | finish | decline
+pub type Shortcut = take_back | pause | finish | decline
 
 pub const list: List<Command<Shortcut>> = [
+  Command { id: Shortcut.take_back, label: "Take back your last note", keys: "backspace" },
   Command { id: Shortcut.pause, label: "Pause or resume", keys: "space" },
   Command { id: Shortcut.finish, label: "Finish the round", keys: "enter" },
   Command { id: Shortcut.decline, label: "Turn the ending down", keys: "escape" },
@@ -14,9 +15,14 @@ var listener = Listener()
 
 pub fn key_down(event: KeyEvent) {
   // Space and Enter belong to a control that has the focus.
-  if event.repeat or (not event.target_is_self and event.key != "Escape") { return }
-  shortcut = @listener.press(event, list) else return
+  if event.repeat or (not event.target_is_self and event.key is not "Escape" | "Backspace") {
+    return
+  }
+
+  // A menu counts as a text field, which would keep Backspace, but nothing is typed on this page.
+  shortcut = @listener.press(KeyEvent { ..event, in_text_field: false }, list) else return
   match shortcut {
+    :take_back => session.take_back()
     :pause => session.pause_or_resume()
     :finish => session.finish()
     :decline => session.decline_ending()

@@ -1,4 +1,4 @@
-import test_tabs { role }
+import test_tabs { css, role }
 import ./ear { SilentSpeaker, heard, pitches }
 import ./player { caption, open_page, play }
 import ./speaker { Speaker }
@@ -38,6 +38,34 @@ test "the help pauses the round, and keeps the keys quiet while it's open" {
   tab.click("How it works")
   expect tab.has_text(role(:dialog), "Pause or resume")
   play(tab, "g")
+  tab.press("backspace")
   tab.click("Close")
   expect caption(tab) == "Paused." and pitches(:player) == [60]
+  expect tab.count(css(".player .note")) == 1
+}
+
+test "Backspace works whichever control has the focus" {
+  tab = open_page()
+  play(tab, "f g")
+  tab.press_in(each("Scale", "Tempo", "Metronome", "Pause", "Take back", "do"), "backspace")
+  expect tab.count(css(".player .note")) == 1
+}
+
+test "neither Space after a click on Take back, nor holding Enter on it, takes a second note" {
+  tab = open_page()
+  play(tab, "f g h")
+  tab.click("Take back")
+  tab.press("space")
+  expect caption(tab) == "Paused." and tab.count(css(".player .note")) == 2
+  tab.focus("Take back")
+  tab.key_down("enter")
+  tab.key_repeat("enter")
+  tab.key_up("enter")
+  expect tab.count(css(".player .note")) == 1
+
+  // The button is disabled while it has the focus, and the keys still play.
+  tab.press("enter")
+  expect tab.is_disabled("Take back")
+  play(tab, "k")
+  expect pitches(:player).last() == 67
 }

@@ -1,4 +1,5 @@
 // The round that's on the page, and the clock that moves it along.
+import ./keeping
 import ./melody { ticks_per_beat }
 import ./performance { Performance, Sound }
 import ./pitch { Key }
@@ -45,6 +46,16 @@ fn let_go() {
   catch_up()
   @performance.release()
   Speaker.sing(:player, none, seconds_now())
+}
+
+pub fn take_back() {
+  catch_up()
+  if not @performance.can_take_back() { return }
+  @performance.take_back()
+  resend()
+
+  // Otherwise a tab that was opened in the next few seconds would get the note.
+  keeping.keep()
 }
 
 pub fn pause() {

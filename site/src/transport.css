@@ -10,17 +10,32 @@ i { font: italic 600 clamp(0.95rem, 1.7vw, 1.2rem) / 1.2 var(--font-heading) }
 .buttons { flex-wrap: nowrap; --gap: 8px }
 .pause { min-width: 6.6rem }
 
+/* A finished round has five buttons, so there Take back, which is disabled, keeps only its icon. */
+@media (max-width: 64rem) {
+  .buttons :global(button) { padding-inline: 8px; font-size: 0.875rem }
+  .buttons .take-back.crowded { flex: none }
+  .crowded span { display: none }
+  .buttons .crowded :global(svg) { display: block }
+}
+
 @media (max-width: 50rem) {
   .transport { grid-template-columns: minmax(0, 1fr) }
   .buttons { order: -1 }
-  .buttons button { flex: 1; padding-inline: 8px }
+  .buttons :global(button) { flex: auto }
   .buttons :global(.ghost) { padding-inline: 6px }
   .outlook { gap: 6px; font-size: 0.8rem }
   .count { flex-basis: 6rem }
 }
 
-@media (max-width: 27rem) {
+@media (max-width: 32rem) {
+  .buttons { --gap: 6px }
   .buttons :global(svg) { display: none }
+  .pause { min-width: 4.6rem }
+}
+
+@media (max-width: 23rem) {
+  .buttons { --gap: 4px }
+  .buttons :global(button) { font-size: 0.8rem }
 }
 
 @media (max-height: 32rem) and (orientation: landscape) {
@@ -30,5 +45,6 @@ i { font: italic 600 clamp(0.95rem, 1.7vw, 1.2rem) / 1.2 var(--font-heading) }
 }
 
 @media (max-height: 32rem) and (orientation: landscape) and (max-width: 48rem) {
-  .buttons :global(svg), .muted:has(+ .phrase) { display: none }
+  .buttons :global(svg), .muted:has(+ .phrase), .take-back span { display: none }
+  .buttons .take-back :global(svg) { display: block }
 }

@@ -35,6 +35,7 @@ pub view Transport() {
       }
     </div>
     <div class="row buttons">
+      <TakeBackButton/>
       if session.phase == :finished {
         <AfterButtons/>
       } else if session.performance.is_replay {
@@ -68,6 +69,21 @@ view NotesDue() {
     steps = steps_due(session.setup, session.performance.round.melody, voice, @beat)
     <span class="due {voice.name}">"{voice.label} " <i>{spelled(steps)}</i></span>
   }
+}
+
+// There's no redo, so a click leaves Space and Enter as they were, and holding Enter is one press.
+view TakeBackButton() {
+  <button
+    class="take-back"
+    class.crowded={session.phase == :finished}
+    aria-label="Take back"
+    disabled={not session.performance.can_take_back()}
+    on.click={session.take_back()}
+    on.mousedown.prevent={}
+    on.keydown.enter={if event.repeat { event.prevent_default() }}
+  >
+    <Icon name={icons.delete}/><span>"Take back"</span>
+  </button>
 }
 
 view PlayingButtons() {
