@@ -8,7 +8,7 @@ import ./session
 import ./sharing
 
 // `round` is written as it is in a link, and is empty if there's none.
-data Kept { round: Text = "", now: Size = 0, is_replay: Bool = false }
+data Kept { round: Text = "", now: Size = 0, is_replay: Bool = false, withdrawn_from: Int? = none }
 Kept is Json
 
 // A reload brings back the tab's own round, and a new tab gets whichever was played last.
@@ -22,6 +22,7 @@ pub fn keep() {
     round: link.to_text(performance.round),
     now: performance.now,
     is_replay: performance.is_replay,
+    withdrawn_from: performance.withdrawn_from,
   }
 
   // A tab that has only been looked at mustn't replace a round that was played since.
@@ -42,7 +43,7 @@ task bring_back {
   kept = @own_slot.found else @latest_slot.value
   round = link.from_text(kept.round) else return
   @own_slot.set(kept)
-  session.restore(Performance.left_at(round, kept.now, kept.is_replay))
+  session.restore(Performance.left_at(round, kept.now, kept.is_replay, kept.withdrawn_from))
   toasts.show("Here's your round, as you left it.")
 }
 

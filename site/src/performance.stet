@@ -21,6 +21,9 @@ pub type Performance {
   // Whether she has played a key in it or turned an ending down, as she hasn't in a friend's round
   // or the bare example.
   pub readonly is_her_own: Bool = false,
+  // The tick at which a phrase began, if its ending has been withdrawn. The notes from there on
+  // aren't hers, until she plays a key or turns an ending down.
+  pub readonly withdrawn_from: Int? = none,
   held: Press? = none,
   sent_until: Size = 0,
 }
@@ -39,8 +42,8 @@ pub fn Performance.new(take round: Round) -> Performance {
   Performance { is_replay: round.ending is not none, round }
 }
 
-pub fn Performance.left_at(take round: Round, now: Size, is_replay: Bool) -> Performance {
-  Performance { round, now, is_replay, is_her_own: true }
+pub fn Performance.left_at(take round: Round, now: Size, is_replay: Bool, withdrawn_from: Int?) -> Performance {
+  Performance { round, now, is_replay, is_her_own: true, withdrawn_from }
 }
 
 pub fn Performance.rewound(self) -> Performance {
@@ -71,6 +74,7 @@ pub fn Performance.press(edit self, key: Key) {
   @now += 1
   @held = press
   @is_her_own = true
+  @withdrawn_from = none
   @round.play(press)
 }
 
@@ -136,17 +140,35 @@ pub fn Performance.decline_ending(edit self) {
   @round.drop_ending()
   @round.cut(@now)
   @is_her_own = true
+  @withdrawn_from = none
 }
 
-pub fn Performance.can_take_back(self) -> Bool {
-  @is_her_own and @round.ending is none and not @round.melody.presses.is_empty()
+// Returns the position in the melody of the note that Take back would remove.
+fn Performance.note_to_take_back(self) -> Int? {
+  if not @is_her_own or @is_replay { return none }
+  var hers_until = @withdrawn_from else Int.max_value()
+  if @round.ending is some(ending) {
+    if @now >= ending.last_beat() * ticks_per_beat { return none }
+    hers_until = min(hers_until, ending.start())
+  }
+
+  @round.melody.presses.find_last_where(press => press.start < hers_until)
 }
 
-// Takes her last note out of the round, as if she had rested there.
+pub fn Performance.can_take_back(self) -> Bool { @note_to_take_back() is not none }
+
+// Takes her last note out of the round, as if she had rested there. An ending that needed the note
+// gives way to another, or to none if there's no other.
 pub fn Performance.take_back(edit self) {
-  if not @can_take_back() { return }
+  position = @note_to_take_back() else return
+  phrase_start = @round.ending?.start()
   @held = none
-  @round.remove(@round.melody.presses.size - 1)
+  @round.remove(position)
+  if phrase_start is some(start) and @round.ending is none {
+    @withdrawn_from = @withdrawn_from else start
+    @round.cut(@now)
+    _ = @finish()
+  }
 }
 
 pub fn Performance.is_over(self) -> Bool {

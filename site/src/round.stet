@@ -25,7 +25,7 @@ pub fn Round.new(setup: Setup, take melody: Melody = Melody()) -> Round {
   Round { setup, melody, ending: none }
 }
 
-// An ending only suits the notes and the setup that it was found for, so these four do nothing
+// An ending only suits the notes and the setup that it was found for, so these three do nothing
 // while there is one.
 pub fn Round.play(edit self, press: Press) {
   if @ending is none { @melody.play(press) }
@@ -33,10 +33,6 @@ pub fn Round.play(edit self, press: Press) {
 
 pub fn Round.cut(edit self, at: Int) {
   if @ending is none { @melody.cut(at) }
-}
-
-pub fn Round.remove(edit self, position: Int) {
-  if @ending is none { @melody.remove(position) }
 }
 
 pub fn Round.arrange(edit self, setup: Setup) {
@@ -64,6 +60,16 @@ pub fn Round.end_with(edit self, ending: Ending) -> Bool {
   @melody = whole
   @ending = ending
   true
+}
+
+// Takes out a note that's no part of the closing phrase. A bird may have been going to end on it,
+// so the ending stays only if it still comes home.
+pub fn Round.remove(edit self, position: Int) {
+  require 0 <= position < @melody.presses.size
+  require @ending is not some(ending) or @melody.presses[position].start < ending.start()
+
+  @melody.remove(position)
+  if @ending is some(ending) and not ending.comes_home(@setup, @melody) { @ending = none }
 }
 
 pub fn Round.drop_ending(edit self) { @ending = none }

@@ -51,7 +51,9 @@ fn let_go() {
 pub fn take_back() {
   catch_up()
   if not @performance.can_take_back() { return }
+  had_ending = @ending is not none
   @performance.take_back()
+  if had_ending and @ending is none { say_no_ending() }
   resend()
 
   // Otherwise a tab that was opened in the next few seconds would get the note.

@@ -1,6 +1,7 @@
 // Take back, as the player meets it on the page.
-import test_tabs { BrowserTab, css, wait }
+import test_tabs { BrowserTab, becomes_true, css, wait }
 import ./ear { SilentSpeaker, heard, pitch_at, pitches }
+import ./link
 import ./player { beat, caption, colors, harsh_keys, marked_beats, open_page, play, warnings }
 import ./setup { Voice }
 import ./speaker { Speaker }
@@ -144,4 +145,142 @@ test "there's nothing to take back on the first screen, or until she takes over 
   play(tab, "l")
   for _ in 0..2 { tab.click("Take back") }
   expect drawn(tab, :player) == ["0 to 210", "240 to 450"]
+}
+
+fn phrase(tab: BrowserTab) -> Text { tab.texts(css(".phrase")).join("") }
+
+fn expect_to_come_home(tab: BrowserTab) {
+  expect becomes_true(beat * 21, () => tab.is_visible("New round"))
+  chord = Voice.all.filter_map(voice => pitches(voice).last()).map(pitch => pitch % 12)
+  expect chord.size == 4 and Set.of(chord) == Set.of([0, 4, 7])
+}
+
+fn expect_nothing_to_take_back(tab: BrowserTab) {
+  before = drawn(tab, :player)
+  tab.press("backspace")
+  expect tab.is_disabled("Take back") and drawn(tab, :player) == before
+}
+
+test "after Finish her slip goes and the phrase plays on, but a finished round can't be changed" {
+  set_time_limit(120s)
+  tab = open_page()
+  slip(tab)
+  tab.click("Finish")
+  offered = phrase(tab)
+  tab.press("backspace")
+  expect marked_beats(tab).is_empty() and phrase(tab) == offered
+  expect_to_come_home(tab)
+  expect caption(tab) == "Everyone came home together on beat 19. The round has no clash."
+  expect_nothing_to_take_back(tab)
+
+  tab.click("Copy link")
+  (_, some(text)) = (tab.copied() else "").cut('=') else panic("the link is copied")
+  round = link.decode(text) else panic("the link holds a round")
+  expect round.melody.presses.filter(press => press.start < 6 * 240).map(press => press.key) == [0]
+  opened = open_page(address: "/#round={text}")
+  expect phrase(opened) == offered and drawn(opened, :player) == drawn(tab, :player)
+  expect_nothing_to_take_back(opened)
+
+  tab.click("Listen")
+  wait(beat * 2)
+  expect_nothing_to_take_back(tab)
+  wait(beat * 3)
+  expect pitches(:player).last() == 60
+}
+
+test "she can take a note back until the last chord begins, and never one of the phrase" {
+  tab = open_page()
+  tab.type("Voices enter", "1")
+  play(tab, "f g")
+  tab.click("Finish")
+  expect caption(tab).ends_with("on beat 7.")
+  wait(beat * 4 - 100ms)
+  before = drawn(tab, :player)
+  tab.click("Take back")
+  expect drawn(tab, :player) == before.filter(note => note != "240 to 400") and before.size == 6
+  expect tab.is_enabled("Take back")
+  wait(200ms)
+  expect_nothing_to_take_back(tab)
+  expect_to_come_home(tab)
+}
+
+test "the notes that stay when an ending is turned down are hers, even in the example" {
+  tab = open_page()
+  is_example = each(false, true)
+  if is_example { tab.click("Hear an example") } else { play(tab, "f") }
+  tab.type("Voices enter", "1")
+  wait(100ms)
+  tab.click("Finish")
+  expect tab.is_disabled("Take back") == is_example
+  wait(beat * 2)
+  tab.click("Keep playing")
+  before = drawn(tab, :player)
+  expect before.size > 1
+  for left in reverse 0..before.size {
+    tab.click("Take back")
+    expect drawn(tab, :player) == before[..left]
+  }
+}
+
+// Finch is to end on her mi, and two notes of the phrase have begun by the time that this returns.
+fn begin_an_ending_that_needs_mi(tab: BrowserTab) {
+  play(tab, "g f h")
+  tab.click("Finish")
+  expect caption(tab).ends_with("on beat 15.")
+  wait(beat * 5 / 2)
+}
+
+test "an ending that needed the note gives way to another, which comes home" {
+  tab = open_page()
+  begin_an_ending_that_needs_mi(tab)
+  tab.press("backspace")
+  expect caption(tab)
+    == "Here's an ending, played for you. Everyone reaches the home chord on beat 18."
+  expect drawn(tab, :player)[..4] == ["0 to 160", "240 to 400", "960 to 1170", "1200 to 1320"]
+  expect_to_come_home(tab)
+  expect pitch_at(:jay, 4.75) is none and pitch_at(:finch, 10.75) is none
+}
+
+test "a withdrawn phrase's notes aren't hers, even after a reload, and a pause isn't ended" {
+  tab = open_page()
+  begin_an_ending_that_needs_mi(tab)
+  tab.click("Pause")
+  tab.click("Take back")
+  expect caption(tab) == "Paused." and moment(tab) == "1320"
+  if each(true, false) { tab.reload() }
+  for _ in 0..2 { tab.click("Take back") }
+  expect drawn(tab, :player)[..2] == ["960 to 1170", "1200 to 1320"]
+  expect_nothing_to_take_back(tab)
+
+  tab.click("Keep playing")
+  tab.click("Take back")
+  expect drawn(tab, :player) == ["960 to 1170"]
+}
+
+test "if no ending is left without the note, the page says so and the round goes on" {
+  tab = open_page()
+  tab.type("Voices enter", "8")
+  play(tab, "f g g g g g g g h")
+  tab.click("Finish")
+  expect caption(tab).starts_with("Here's an ending")
+  tab.press("backspace")
+  expect caption(tab).starts_with("No ending of 16 beats or fewer") and phrase(tab).is_empty()
+  wait(beat * 3)
+  play(tab, "k")
+  expect pitches(:player)[8..] == [64, 67]
+  tab.press("backspace")
+  wait(beat * 10)
+  expect pitches(:jay) == [60, 62, 62, 62, 62, 62, 62, 62]
+}
+
+test "a round that was kept before there was Take back still opens, and can have a note taken" {
+  tab = test_tabs.open_blank_tab()
+  tab.store(
+    :local,
+    "latest round",
+    `{"round":"80-4-0-8-16-0_4-0-160-5-80-160_","now":480,"is_replay":false}`,
+  )
+  tab.visit("/")
+  tab.click("Take back")
+  expect caption(tab) == "Paused." and drawn(tab, :player) == ["0 to 160"]
 }

@@ -1,5 +1,6 @@
 // Compares a Performance with a plain model of a round: a tape, which each voice reads at its own
 // distance behind. The model is written from README.md, and calls none of the page's rules.
+import random
 import ./cues { Cue }
 import ./ending { Ending }
 import ./performance { Performance, Sound }
@@ -32,6 +33,24 @@ fn Tape.wipe_last(edit self, until: Int) -> Bool {
   }
 
   true
+}
+
+// Whether the last notes that the voices begin in time are due on `beat`, and are do, mi and sol.
+fn Tape.comes_home(self, beat: Int) -> Bool {
+  bare = Tape { ..self, last_beat: none }
+  var chord = Set<Int>()
+  for place in 0..4 {
+    var tick = beat * 240 + 59
+    while tick >= 0 and bare.sung_by(place, tick) is not :begin(_) { tick -= 1 }
+    :begin(step) = bare.sung_by(place, tick) else return false
+    if tick < beat * 240 - 60 and bare.sung_by(place, beat * 240 + 60) != :hold(step) {
+      return false
+    }
+
+    chord.add(step.floor_mod(7))
+  }
+
+  chord == Set.of([0, 2, 4])
 }
 
 fn Tape.end_with(edit self, ending: Ending) {
@@ -160,18 +179,31 @@ fn Rehearsal.finish(edit self) {
   if @tape.last_beat is not none or not @performance.finish() { return }
   @held = none
   @tape.marks.truncate(@now)
-  @tape.end_with(@performance.round.ending else panic("Finish said that it found an ending"))
+  @end_with(@performance.round.ending else panic("Finish said that it found an ending"))
   @is_paused = false
   @resend()
+}
+
+fn Rehearsal.end_with(edit self, ending: Ending) {
+  @hers_until = min(@hers_until, ending.first_beat * 240)
+  @tape.end_with(ending)
+  expect @tape.comes_home(ending.last_beat())
 }
 
 fn Rehearsal.take_back(edit self) {
   could_take_back = @performance.can_take_back()
   @performance.take_back()
-  is_wiped = @tape.last_beat is none and @tape.wipe_last(@hers_until)
+  is_too_late = @tape.last_beat is some(beat) and @now >= beat * 240
+  is_wiped = not is_too_late and @tape.wipe_last(@hers_until)
   expect could_take_back == is_wiped
   if not is_wiped { return }
   @held = none
+  if @tape.last_beat is some(beat) and not @tape.comes_home(beat) {
+    @tape.last_beat = none
+    @tape.marks.truncate(@now)
+    if @performance.round.ending is some(ending) { @end_with(ending) }
+  }
+
   @resend()
 }
 
@@ -226,6 +258,16 @@ fn Rehearsal.make(edit self, move: Move) {
   }
 }
 
+fn Rehearsal.hear_out(edit self) {
+  for move in [Move.release, :resume] { @make(move) }
+
+  // The last bird can be 24 beats behind.
+  end = @now + 25 * 240
+  for _ in 0..50 { @make(:wait(120)) }
+  expect @now == end
+  expect @performance.is_over() == (@tape.last_beat is not none)
+}
+
 // `written` is a tune that plays itself until a key takes over, as the example does.
 test "through pauses, changes of setup and endings, every voice sings the tape, tick for tick" (
   setup: Setup,
@@ -238,11 +280,33 @@ test "through pauses, changes of setup and endings, every voice sings the tape, 
   for press in melody.presses { tape.record(press.key, press.start, press.end) }
 
   var rehearsal = Rehearsal { performance: Performance(Round(setup, melody: melody)), tape }
-  for move in [Move.resume] + moves + [Move.release, :resume] { rehearsal.make(move) }
+  for move in [Move.resume] + moves { rehearsal.make(move) }
+  rehearsal.hear_out()
+}
 
-  // The last bird can be 24 beats behind.
-  end = rehearsal.now + 25 * 240
-  for _ in 0..50 { rehearsal.make(:wait(120)) }
-  expect rehearsal.now == end
-  expect rehearsal.performance.is_over() == (rehearsal.tape.last_beat is not none)
+// Generated moves seldom take back a note that an ending needs, so this does it on purpose.
+test "whenever in an ending she takes her notes back, every voice sings the tape" {
+  set_time_limit(120s)
+  var dice = random.new(1), kept = 0, replaced = 0, lost = 0
+  for number in 0..48 {
+    setup = Setup { gap: 1 + number % 8 }
+    var rehearsal = Rehearsal { performance: Performance(Round(setup)), tape: Tape { setup } }
+    for _ in 0..8 {
+      rehearsal.make(:play([0, 2, 4, 1][dice.below(4)], u8(40 + dice.below(60))))
+    }
+
+    rehearsal.make(:finish)
+    for _ in 0..10 {
+      for _ in 0..dice.below(3) { rehearsal.make(:wait(u8(dice.below(180)))) }
+      before = rehearsal.performance.round.ending
+      rehearsal.make(:take_back)
+      after = rehearsal.performance.round.ending
+      if before is none { continue }
+      if after == before { kept += 1 } else if after is none { lost += 1 } else { replaced += 1 }
+    }
+
+    rehearsal.hear_out()
+  }
+
+  expect kept >= 10 and replaced >= 10 and lost >= 10
 }
