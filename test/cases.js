@@ -46,6 +46,34 @@ const cases = {
     expectNotes(await recordUntil(8), [[60, 0, 0.1], [60, 3, 3.1], [48, 7, 7.1]]);
   },
 
+  async "a note that's taken back stops at once, whether she or a bird is singing it"() {
+    click("Metronome");
+    await play("f", 0, 0.4);
+    await play("k", 0.6, 1.2);
+    await until(1.5);
+    sendKey("keydown", "h");
+    await until(1.9);
+    click("Take back");
+    await until(2.4);
+    sendKey("keyup", "h");
+    await until(3.9);
+    click("Take back");
+    expectNotes(await recordUntil(11), [
+      [60, 0, 0.4], [67, 0.6, 1.2], [64, 1.5, 1.9],
+      [60, 3, 3.4], [67, 3.6, 3.9],
+      [48, 6, 6.4], [72, 9, 9.4],
+    ]);
+  },
+
+  async "taking a note back doesn't break a bird's note that stays"() {
+    click("Metronome");
+    await play("f", 0, 1);
+    await play("k", 1.5, 2);
+    await until(3.5);
+    click("Take back");
+    expectNotes(await recordUntil(5.5), [[60, 0, 1], [67, 1.5, 2], [60, 3, 4]]);
+  },
+
   async "the first note is on the beat, though the speaker is slow to start"() {
     device.startup = 0.15;
     await play("f", 0, 0.65);

@@ -59,6 +59,10 @@ view Explanation() {
       </dd>
     </dl>
     <p>
+      "Played a wrong note? Take back removes your last one from every voice, as if you had rested. "
+      "Press it again for the one before. It works after Finish too, until the last chord."
+    </p>
+    <p>
       "A round never stops by itself. Finish looks for a phrase of up to {longest_phrase} beats "
       "that lands all four voices on the home chord together, and plays it for you. "
       "It picks one whose notes never clash, and tells you if there's no such phrase."
