@@ -68,10 +68,14 @@ pub fn Melody.play(edit self, press: Press) {
   @presses.push(press)
 }
 
+pub spec fn without(presses: [Press], position: Int) -> [Press] {
+  presses[..position] + presses[position + 1..]
+}
+
 // Leaves a rest in place of one note.
 pub fn Melody.remove(edit self, position: Int) {
   require 0 <= position < @presses.size
-  claim @presses == (old @presses)[..position] + (old @presses)[position + 1..]
+  claim @presses == without(old @presses, position)
 
   _ = @presses.remove(position)
 }

@@ -3,7 +3,7 @@ import ./beats { is_due, just_after }
 import ./canon { Note, echoes }
 import ./ending { Ending, longest_phrase }
 import ./harmony { key_color }
-import ./melody { Melody, Press }
+import ./melody { Melody, Press, without }
 import ./pitch { degree }
 import ./setup { Setup, Voice }
 
@@ -63,13 +63,22 @@ pub fn Round.end_with(edit self, ending: Ending) -> Bool {
 }
 
 // Takes out a note that's no part of the closing phrase. A bird may have been going to end on it,
-// so the ending stays only if it still comes home.
+// so the ending is checked again, and stays only if it's still a good one.
 pub fn Round.remove(edit self, position: Int) {
   require 0 <= position < @melody.presses.size
   require @ending is not some(ending) or @melody.presses[position].start < ending.start()
+  claim @melody.presses == without(old @melody.presses, position) and @setup == old @setup
+  claim @ending is none or @ending == old @ending
+  claim if old @ending is some(ending) {
+    (@ending is not none)
+      == (ending.comes_home(@setup, @melody) and ending.is_gentle(@setup, @melody))
+  }
 
   @melody.remove(position)
-  if @ending is some(ending) and not ending.comes_home(@setup, @melody) { @ending = none }
+  ending = @ending else return
+  if not ending.comes_home(@setup, @melody) or not ending.is_gentle(@setup, @melody) {
+    @ending = none
+  }
 }
 
 pub fn Round.drop_ending(edit self) { @ending = none }
