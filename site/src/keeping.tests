@@ -1,6 +1,6 @@
-import test_tabs { BrowserTab, css, wait }
+import test_tabs { BrowserTab, css, open_blank_tab, wait }
 import ./ear { SilentSpeaker, pitches }
-import ./player { beat, caption, open_page, play }
+import ./player { beat, caption, close, offers, open_page, play, take_newest_offer }
 import ./speaker { Speaker }
 
 with test_tabs
@@ -173,4 +173,94 @@ test "if the browser can't keep the round, the page says so once, and plays on"
   wait(11s)
   expect not tab.is_visible("Your changes couldn't be saved on this device.")
   expect pitches(:finch) == [72]
+}
+
+fn notes(tab: BrowserTab) -> Int { tab.count(css(".player .note")) }
+
+test "a round that this tab never showed is offered back when a new one takes its place"
+    with Speaker = SilentSpeaker {} {
+  first = open_page()
+  play(first, "f g h")
+  first.click("Pause")
+  hers = round_shown(first)
+  close(first)
+
+  tab = open_page(address: friends_link)
+  tab.click("New round")
+  play(tab, "k")
+  expect offers(tab)
+    == ["Your earlier round of 3 notes is replaced.", "A round of 4 notes is cleared."]
+  if each(true, false) {
+    take_newest_offer(tab)
+    expect round_shown(tab) == hers and round_shown(open_page()) == hers
+  } else {
+    wait(10s)
+    expect offers(tab).is_empty() and notes(open_page()) == 1
+  }
+}
+
+test "listening to an older round leaves the newer one kept" with Speaker = SilentSpeaker {} {
+  older = open_page()
+  play_until(older, :finished)
+  newer = open_page()
+  newer.click("New round")
+  play(newer, "l l l l")
+  newer.click("Pause")
+  close(newer)
+  older.click("Listen")
+  wait(beat)
+  close(older)
+  expect notes(open_page()) == 4
+}
+
+// A frozen tab runs no timers, and isn't told what's stored. So the other tab is in a browser of
+// its own, and has to be quick.
+fn play_five_notes_while_frozen(frozen: BrowserTab) {
+  other = open_blank_tab(browser: "meanwhile")
+  other.store(:local, "latest round", frozen.stored(:local, "latest round"))
+  other.visit("/")
+  other.click("Start over")
+  for _ in 0..5 { other.press("l") }
+  other.click("Pause")
+  other.hide()
+  frozen.store(:local, "latest round", other.stored(:local, "latest round"), is_heard: false)
+  other.close()
+}
+
+test "a tab that was frozen in mid-round leaves the newer one kept, or offers it back"
+    with Speaker = SilentSpeaker {} {
+  tab = open_page()
+  play(tab, "f g h")
+  wait(3s)
+
+  // It may be frozen before it has heard that it's hidden.
+  if each(false, true) { tab.hide() }
+  play_five_notes_while_frozen(tab)
+  tab.hide()
+  wait(6s)
+  tab.show()
+  match each("look", "start over", "play") {
+    "start over" => tab.click("Start over")
+    "play" => {
+      play(tab, "k")
+      expect offers(tab) == ["Your earlier round of 5 notes is replaced."]
+      take_newest_offer(tab)
+    }
+    else => {}
+  }
+
+  close(tab)
+  expect notes(open_page()) == 5
+}
+
+// A tab that's left open has had no more warning than one that crashed.
+test "a round that Undo brings back is kept at once" with Speaker = SilentSpeaker {} {
+  tab = open_page()
+  play(tab, "f g h")
+  tab.click("Pause")
+  wait(6s)
+  tab.click("Start over")
+  tab.click("Undo")
+  wait(500ms)
+  expect caption(open_page()) == "Paused." and notes(open_page()) == 3
 }

@@ -90,3 +90,18 @@ pub fn harsh_keys(tab: BrowserTab) -> Text {
 }
 
 pub fn caption(tab: BrowserTab) -> Text { tab.texts(css(".caption")).join("") }
+
+// Returns what each notice that has an Undo says, from the newest.
+pub fn offers(tab: BrowserTab) -> List<Text> {
+  tab.texts(css(".toast")).filter(text => text.contains(" Undo ")).map(text => "{text.cut_text(" Undo ").0}")
+}
+
+pub fn take_newest_offer(tab: BrowserTab) {
+  tab.click(css(".toast:first-of-type button", text: "Undo"))
+}
+
+// A tab is hidden as it unloads, and by then it couldn't reach the fake speaker.
+pub fn close(tab: BrowserTab) {
+  tab.hide()
+  tab.close()
+}
