@@ -194,6 +194,7 @@ test "a round that this tab never showed is offered back when a new one takes it
     take_newest_offer(tab)
     expect round_shown(tab) == hers and round_shown(open_page()) == hers
   } else {
+    tab.click("Pause")
     wait(10s)
     expect offers(tab).is_empty() and notes(open_page()) == 1
   }
