@@ -34,11 +34,15 @@ pub fn press(key: Key) {
   } else {
     Speaker.sing(:player, @setup.scale.pitch(key), seconds_now())
   }
+
+  keeping.keep_change()
 }
 
 // A key that another has taken over from has nothing left to release.
 pub fn release(key: Key) {
-  if @performance.held_key() == key { let_go() }
+  if @performance.held_key() != key { return }
+  let_go()
+  keeping.keep_progress()
 }
 
 fn let_go() {
@@ -55,9 +59,7 @@ pub fn take_back() {
   @performance.take_back()
   if had_ending and @ending is none { say_no_ending() }
   resend()
-
-  // Otherwise a tab that was opened in the next few seconds would get the note.
-  keeping.keep()
+  keeping.keep_change()
 }
 
 pub fn pause() {
@@ -90,6 +92,7 @@ pub fn arrange(choice: Choice) {
   set_clock()
   resend()
   preferences.remember(choice)
+  keeping.keep_change()
 }
 
 pub fn finish() {
@@ -98,6 +101,7 @@ pub fn finish() {
   if @performance.finish() {
     say_no_ending.stop()
     if @phase == :paused { resume() } else { resend() }
+    keeping.keep_change()
   } else {
     say_no_ending()
   }
@@ -111,8 +115,10 @@ action say_no_ending() {
 
 pub fn decline_ending() {
   catch_up()
+  if not @performance.can_decline() { return }
   @performance.decline_ending()
   resend()
+  keeping.keep_change()
 }
 
 pub fn play_from_start(take other: Performance) {
@@ -137,6 +143,7 @@ pub fn clear() {
 pub fn restore(take other: Performance) {
   pause()
   if other.round != @performance.round { undo.offer(@performance) }
+  if not other.is_her_own { keeping.part_with_round() }
   say_no_ending.stop()
   @phase = if other.is_over() { :finished } else { :paused }
   @performance = other
@@ -192,5 +199,8 @@ task mind_the_window {
     await Window.wait_for(["blur", "visibilitychange"])
     let_go()
     if not Window.is_visible() { pause() }
+
+    // The browser may freeze or discard a hidden tab at once.
+    keeping.keep_progress()
   }
 }

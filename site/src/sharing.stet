@@ -21,7 +21,7 @@ task open_link {
   restart on @fragment
 
   if @linked_round is some(round) {
-    keeping.keep()
+    keeping.keep_progress()
     session.restore(Performance(round))
     session.skip_to_end()
     toasts.show("This link holds a round. Press Listen to hear it.")
