@@ -83,3 +83,46 @@ test "when every key is harsh or warned the page advises a rest, but any key sti
   wait(beat / 8)
   expect pitches(:player) == [60, 65, 71, pitch]
 }
+
+test "after a pause in mid-beat, the keys advise on the beat that a key would count on" {
+  tab = open_page()
+  play(tab, "f")
+  wait(beat * 7 / 2)
+  tab.press("space")
+  expect tab.texts(css(".outlook > span")) == ["Due on beat 5", "Jay do", "Martin –", "Finch –"]
+  expect harsh_keys(tab) == "ti ti" and tab.texts(css("[data-color=tense] .syllable")) == ["re"]
+  expect tab.attribute(css(".coming"), "x") == "960"
+
+  tab.type("Jay's pitch", "A fifth higher")
+  expect harsh_keys(tab).is_empty()
+  expect tab.texts(css("[data-color=tense] .syllable")) == ["la", "fa", "la"]
+  expect warnings(tab) == [
+    "low ti: sweet, Martin and Finch clash in 8 beats (8)",
+    "mi: sweet, Jay and Martin clash in 4 beats (4)",
+    "ti: sweet, Martin and Finch clash in 8 beats (8)",
+  ]
+
+  tab.click("Resume")
+  expect tab.is_visible("Due on beat 6") and warnings(tab).is_empty()
+  expect tab.count(css("[data-color=sweet]")) == 11
+}
+
+test "after a pause at the very end of a beat, the keys advise on the next" {
+  tab = open_page()
+  play(tab, "f")
+  wait(beat * 39 / 10)
+  for _ in 0..2 {
+    tab.press("space")
+    expect tab.is_visible("Due on beat 6") and tab.count(css("[data-color=sweet]")) == 11
+  }
+}
+
+test "the advice to rest is for that beat too" {
+  tab = open_page()
+  tab.type("Voices enter", "1")
+  tab.click(in_row("Jay", "Upside down"))
+  play(tab, "f j ;")
+  wait(beat / 2)
+  tab.click("Pause")
+  expect tab.texts(css(".count")) == ["Rest on beat 4"]
+}
