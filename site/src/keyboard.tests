@@ -1,6 +1,6 @@
 import test_tabs { css, wait }
 import ./ear { SilentSpeaker, heard, pitch_at, pitches }
-import ./player { beat, choose, colors, open_page, play, varied_setup }
+import ./player { beat, choose, colors, marked_beats, open_page, play, varied_setup }
 import ./setup { Voice }
 import ./speaker { Speaker }
 
@@ -150,4 +150,28 @@ test "a quick tap's late release never cuts short the next note, even on the sam
   wait(1s)
   tab.key_up("f")
   expect heard(:player) == ["60 at 0.00", "stop at 1.02"]
+}
+
+// A tap takes a tick, so the eleven of them cross an eighth of a beat, where advice might change.
+test "wherever she pauses, a tap on a key clashes just if the key says so, and on the bar's beat" {
+  set_time_limit(180s)
+  tick = 30 * each(1..9) - 5
+  tab = open_page()
+  tab.type("Voices enter", "2")
+  tab.type("Jay's pitch", "A fifth higher")
+  play(tab, "f j")
+  wait(beat * tick / 240)
+  tab.click("Pause")
+  for i, letter in "a s d f g h j k l ; '".words().list() {
+    named =
+      tab.texts(css(".count")).join("").cut_last(' ').1?.to_int() else panic("a beat is named")
+    is_harsh = tab.texts(css(".key .color"))[i] == "harsh"
+    warned = tab.texts(css(".key:nth-child({i + 1}) .countdown b")).filter_map(it => it.to_int())
+    tab.key_down(letter)
+    tab.press("space")
+    tab.key_up(letter)
+    expect marked_beats(tab).first()
+      == if is_harsh { some(named) } else { warned.first().map(it => named + it) }
+    tab.click("Take back")
+  }
 }
