@@ -111,6 +111,7 @@ test "the widest warning fits on a phone's key, whichever way the phone is held"
 test "How it works explains warnings, marks and Take back" {
   tab = open_page()
   tab.click("How it works")
+  expect tab.has_text(css(".explanation"), "are for notes played on the beat")
   expect tab.has_text(css(".explanation"), "A striped key is a warning")
   expect tab.has_text(css(".explanation"), "this marks a beat with a clash")
   expect tab.has_text(css(".explanation"), "Take back removes your last one")

@@ -17,7 +17,7 @@ pub fn just_after(beat: Int) -> Int {
   beat * ticks_per_beat + leeway
 }
 
-// Returns the next beat that the player can still land on, which the keys are colored for.
+// Returns the next beat that the player can still land on.
 pub fn coming_beat(now: Int) -> Int {
   claim just_after(result - 1) <= now < just_after(result)
 

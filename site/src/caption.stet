@@ -1,5 +1,4 @@
 // A sentence or two over the score that say what's happening.
-import ./beats { coming_beat }
 import ./clash { count_clashing_beats, is_smooth }
 import ./ending { longest_phrase }
 import ./keyboard
@@ -48,7 +47,7 @@ fn describe_playing() -> Text {
   }
 
   if keyboard.should_rest {
-    return "Every key would clash, so rest on beat {coming_beat(session.now) + 1}."
+    return "Every key would clash, so rest on beat {session.advised_beat + 1}."
   }
 
   beat = session.now / ticks_per_beat

@@ -33,7 +33,9 @@ view Explanation() {
       "Jay, Martin and Finch each sing everything you play, a few beats after the one before."
     </p>
     <p>
-      "Before each beat, every key is checked against the notes that the birds are about to sing."
+      "Before each beat, every key is checked against the notes that the birds are about to sing. "
+      "The colors and warnings are for notes played on the beat. "
+      "During a pause, they're for a key that you press right then."
     </p>
     <dl class="legend">
       <dt class="sweet">"● sweet"</dt>

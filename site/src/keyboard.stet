@@ -1,6 +1,5 @@
-// The keys, colored and warned for the coming beat, and the three ways to play them.
+// The keys, colored and warned for one beat, and the three ways to play them.
 import icons { Icon }
-import ./beats { coming_beat }
 import ./harmony { Color, key_color }
 import ./pitch { Key, highest_key, lowest_key }
 import ./session
@@ -21,9 +20,9 @@ const home_row: List<Letter> = "A S D F G H J K L".words()
   + [Letter { code: "Semicolon", label: ";" }, Letter { code: "Quote", label: "'" }]
 
 live melody = session.performance.round.melody
-live beat = coming_beat(session.now)
+live beat = session.advised_beat
 
-// What a key shows for the coming beat.
+// What a key shows for that beat.
 data Advice { color: Color? = none, warning: Warning? = none }
 
 live advice = List.filled_by(home_row.size, place => advice_for(lowest_key + place))

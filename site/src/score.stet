@@ -1,6 +1,6 @@
 // The round as a picture: time runs from left to right, and each voice's bird perches on its note.
 // Across, the drawing's units are ticks. Down, they're hundredths of its height.
-import ./beats { coming_beat, leeway }
+import ./beats { leeway }
 import ./bird { Bird }
 import ./clash { Clash, clashes }
 import ./example
@@ -89,7 +89,7 @@ view Highlights() {
     <rect class="closing" x={ending.start()} width={chord - ending.start()} y="-50" height="200"/>
     <rect class="chord" x={chord} width={ending.close() - chord} y="-50" height="200"/>
   } else if session.phase != :ready {
-    coming = coming_beat(session.now) * ticks_per_beat
+    coming = session.advised_beat * ticks_per_beat
     <rect class="coming" x={coming} width={ticks_per_beat} y="-50" height="200"/>
   }
 }

@@ -1,4 +1,5 @@
 // The round that's on the page, and the clock that moves it along.
+import ./beats { beat_of, coming_beat }
 import ./keeping
 import ./melody { ticks_per_beat }
 import ./performance { Performance, Sound }
@@ -23,10 +24,15 @@ pub live ending = @performance.round.ending
 pub live can_finish = @phase != :ready and @ending is none
 pub live found_no_ending = say_no_ending.running
 
+// The beat that the keys advise on. While the round runs, she needs time to read them. While it's
+// paused, it's the beat that a key would count on.
+pub live advised_beat = if @phase == :paused { beat_of(@now) } else { coming_beat(@now) }
+
 pub fn press(key: Key) {
   if @ending is not none { return }
-  resume()
-  catch_up()
+
+  // The key that ends a pause starts just where the round stood, on the beat that it advised on.
+  if @phase == :playing { catch_up() } else { resume() }
   is_taking_over = @performance.is_playing_itself()
   @performance.press(key)
   if is_taking_over {

@@ -1,6 +1,5 @@
 // The bar between the score and the keys: what's coming, and what can be done now.
 import icons { Icon }
-import ./beats { coming_beat }
 import ./example
 import ./harmony { steps_due }
 import ./keeping
@@ -56,7 +55,7 @@ fn spelled(steps: [Step]) -> Text {
 }
 
 view NotesDue() {
-  live beat = coming_beat(session.now)
+  live beat = session.advised_beat
 
   // The caption says this too, but only when it has nothing else to say.
   if keyboard.should_rest {
