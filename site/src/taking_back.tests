@@ -284,3 +284,21 @@ test "a round that was kept before there was Take back still opens, and can have
   tab.click("Take back")
   expect caption(tab) == "Paused." and drawn(tab, :player) == ["0 to 160"]
 }
+
+test "if the notes that stay from a withdrawn phrase will clash, the caption says so" {
+  tab = open_page()
+  tab.type("Jay's pitch", "A fifth higher")
+  play(tab, "l f k")
+  tab.click("Finish")
+  expect marked_beats(tab).is_empty() and not caption(tab).contains("clash")
+  wait(beat * 19 / 2)
+  tab.press("backspace")
+  expect marked_beats(tab) == [17, 21]
+  expect caption(tab)
+    == "Here's an ending, but the birds will clash on the way. Everyone gets home on beat 22."
+  tab.click("Pause")
+  expect caption(tab) == "Paused. In this ending, the birds will clash on the way."
+  tab.click("Keep playing")
+  expect caption(tab)
+    == "Paused. A withdrawn ending has left some notes behind, and the birds will clash over them."
+}
