@@ -1,5 +1,5 @@
 // A sentence or two over the score that say what's happening.
-import ./clash { count_clashing_beats, is_smooth }
+import ./clash { count_clashing_beats, is_smooth, will_clash }
 import ./ending { longest_phrase }
 import ./keyboard
 import ./melody { ticks_per_beat }
@@ -8,8 +8,20 @@ import ./setup { followers }
 
 live round = session.performance.round
 live is_ending_rough = @round.ending is some(ending) and not is_smooth(@round, ending)
-live is_offer_rough = not session.performance.is_replay and @is_ending_rough
-live sentence = describe()
+live leftovers = session.performance.leftovers
+live beat_now = session.now / ticks_per_beat
+live will_leftovers_clash = will_clash(@round, @leftovers, @beat_now)
+
+live is_offer_rough = @round.ending is not none
+  and not session.performance.is_replay
+  and (@is_ending_rough or @will_leftovers_clash)
+
+// What's said of an ending covers these clashes too.
+live sentence = if @will_leftovers_clash and @round.ending is none {
+  "{describe()} A withdrawn ending has left some notes behind, and the birds will clash over them."
+} else {
+  describe()
+}
 
 fn describe() -> Text {
   if session.found_no_ending {
@@ -50,8 +62,7 @@ fn describe_playing() -> Text {
     return "Every key would clash, so rest on beat {session.advised_beat + 1}."
   }
 
-  beat = session.now / ticks_per_beat
-  next = followers.first_where(voice => session.setup.beats_behind(voice) > beat)
+  next = followers.first_where(voice => session.setup.beats_behind(voice) > @beat_now)
     else return "Follow the glowing keys, and press Finish when you've had enough."
   "Play a key on each beat. {next.label} comes in on beat {session.setup.beats_behind(next) + 1}."
 }

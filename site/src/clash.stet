@@ -231,3 +231,52 @@ pub fn is_smooth(round: Round, ending: Ending) -> Bool {
 
   true
 }
+
+// Whether any voice's copy of a note that's played at one of `starts` is in a clash, on the beat
+// `from` or later.
+pub fn will_clash(round: Round, starts: [Int], from: Int) -> Bool {
+  claim result == any voice: Voice {
+    any note in round.part(voice) {
+      starts.has(note.start - Int(voice) * round.setup.gap * 240)
+        and any beat: Int { beat >= from and is_clashing(round, voice, note, beat) }
+    }
+  }
+
+  if starts.is_empty() { return false }
+
+  // No note is due after every voice has fallen silent.
+  silence = round.ending?.close()
+    else (round.melody.end() + round.setup.beats_behind(:finch) * ticks_per_beat)
+  prove every voice: Voice {
+    every note in round.part(voice) { note.start < note.end <= silence }
+  }
+
+  found = clashes(round, from, silence / ticks_per_beat + 2)
+  prove every voice: Voice {
+    every note in round.part(voice) {
+      every beat: Int {
+        if beat >= from and is_clashing(round, voice, note, beat) {
+          any clash in found { clash.notes.has(Sung { voice, note }) }
+        }
+      }
+    }
+  }
+
+  for clash in found {
+    for sung in clash.notes {
+      if starts.has(sung.note.start - round.setup.beats_behind(sung.voice) * ticks_per_beat) {
+        prove round.part(sung.voice).has(sung.note)
+          and is_clashing(round, sung.voice, sung.note, clash.from)
+        return true
+      }
+    }
+  }
+
+  prove every clash in found {
+    every sung in clash.notes {
+      not starts.has(sung.note.start - Int(sung.voice) * round.setup.gap * 240)
+    }
+  }
+
+  false
+}

@@ -9,7 +9,14 @@ import ./sharing
 import ./undo
 
 // `round` is written as it is in a link, and is empty if there's none.
-data Kept { round: Text = "", now: Size = 0, is_replay: Bool = false, withdrawn_from: Int? = none }
+data Kept {
+  round: Text = "",
+  now: Size = 0,
+  is_replay: Bool = false,
+  withdrawn_from: Int? = none,
+  leftovers: List<Int>? = none,
+}
+
 Kept is Json
 
 // A reload brings back the tab's own round, and a new tab gets whichever she changed last.
@@ -28,11 +35,16 @@ fn on_the_page() -> Kept? {
     now: performance.now,
     is_replay: performance.is_replay,
     withdrawn_from: performance.withdrawn_from,
+    leftovers: performance.leftovers,
   }
 }
 
 fn Kept.performance(self) -> Performance? {
-  Performance.left_at(try link.from_text(@round), @now, @is_replay, @withdrawn_from)
+  round = try link.from_text(@round)
+
+  // An older version of the page kept no list of leftovers.
+  leftovers = @leftovers else round.starts_from(@withdrawn_from else Int.max_value())
+  Performance.left_at(round, @now, @is_replay, @withdrawn_from, leftovers: leftovers)
 }
 
 // A tab that was frozen hasn't heard what the others have stored.

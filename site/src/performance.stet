@@ -25,6 +25,9 @@ pub type Performance {
   // The tick at which a phrase began, if its ending has been withdrawn. The notes from there on
   // aren't hers, until she plays a key or turns an ending down.
   pub readonly withdrawn_from: Int? = none,
+  // The starts of the notes that stay from withdrawn phrases. She never chose those, so they're
+  // listed for good, even once she can take them back.
+  pub readonly leftovers: List<Int> = [],
   held: Press? = none,
   sent_until: Size = 0,
 }
@@ -48,8 +51,9 @@ pub fn Performance.left_at(
   now: Size,
   is_replay: Bool,
   withdrawn_from: Int?,
+  take leftovers: List<Int> = [],
 ) -> Performance {
-  Performance { round, now, is_replay, is_her_own: true, withdrawn_from }
+  Performance { round, now, is_replay, is_her_own: true, withdrawn_from, leftovers }
 }
 
 pub fn Performance.rewound(self) -> Performance {
@@ -73,6 +77,8 @@ pub fn Performance.press(edit self, key: Key) {
     identical(self, old self)
   }
 
+  claim @leftovers == old @leftovers
+
   if @round.ending is not none { return }
 
   // A press takes a tick, so that keys which are struck together each get a note.
@@ -93,7 +99,7 @@ pub fn Performance.release(edit self) {
 pub fn Performance.arrange(edit self, setup: Setup) {
   claim @round.setup == if @round.ending is none { setup } else { old @round.setup }
   claim @presses() == old @presses() and @now == old @now
-  claim @round.ending == old @round.ending and @held == old @held
+  claim @round.ending == old @round.ending and @held == old @held and @leftovers == old @leftovers
 
   @round.arrange(setup)
 }
@@ -102,7 +108,7 @@ pub fn Performance.arrange(edit self, setup: Setup) {
 pub fn Performance.finish(edit self) -> Bool {
   require @round.ending is none
   claim if result { @round.ending is not none } else { identical(self, old self) }
-  claim @now == old @now and @round.setup == old @round.setup
+  claim @now == old @now and @round.setup == old @round.setup and @leftovers == old @leftovers
 
   // Finish keeps all that has been heard.
   claim every i, press in old @presses() {
@@ -140,7 +146,7 @@ pub fn Performance.decline_ending(edit self) {
     identical(self, old self)
   }
 
-  claim @now == old @now and @round.setup == old @round.setup
+  claim @now == old @now and @round.setup == old @round.setup and @leftovers == old @leftovers
 
   if not @can_decline() { return }
   @round.drop_ending()
@@ -215,6 +221,14 @@ pub fn Performance.take_back(edit self) {
     }
   }
 
+  // Each note that stays from a withdrawn phrase is listed, and none comes off the list.
+  claim every start in old @leftovers { @leftovers.has(start) }
+  claim if old @round.ending is some(ending) and @round.ending != ending {
+    every press in @presses() {
+      if ending.first_beat * 240 <= press.start < @now { @leftovers.has(press.start) }
+    }
+  }
+
   position = @note_to_take_back() else return
   phrase_start = @round.ending?.start()
   @held = none
@@ -222,6 +236,7 @@ pub fn Performance.take_back(edit self) {
   if phrase_start is some(start) and @round.ending is none {
     @withdrawn_from = @withdrawn_from else start
     @round.cut(@now)
+    @leftovers.append(@round.starts_from(start))
     _ = @finish()
   }
 }

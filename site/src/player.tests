@@ -93,7 +93,9 @@ pub fn caption(tab: BrowserTab) -> Text { tab.texts(css(".caption")).join("") }
 
 // Returns what each notice that has an Undo says, from the newest.
 pub fn offers(tab: BrowserTab) -> List<Text> {
-  tab.texts(css(".toast")).filter(text => text.contains(" Undo ")).map(text => "{text.cut_text(" Undo ").0}")
+  tab.texts(css(".toast"))
+    .filter(text => text.contains(" Undo "))
+    .map(text => "{text.cut_text(" Undo ").0}")
 }
 
 pub fn take_newest_offer(tab: BrowserTab) {

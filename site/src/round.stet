@@ -83,6 +83,12 @@ pub fn Round.remove(edit self, position: Int) {
 
 pub fn Round.drop_ending(edit self) { @ending = none }
 
+// Returns the starts of the notes from `tick` on, short of the closing phrase.
+pub fn Round.starts_from(self, tick: Int) -> List<Int> {
+  until = @ending?.start() else @melody.end()
+  @melody.presses.map(press => press.start).filter(start => tick <= start < until)
+}
+
 pub fn Round.part(self, voice: Voice) -> List<Note> {
   // A voice sings the player's notes in order. Only its note in the last chord changes length.
   claim result.size <= @melody.presses.size

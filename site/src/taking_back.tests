@@ -302,3 +302,11 @@ test "if the notes that stay from a withdrawn phrase will clash, the caption say
   expect caption(tab)
     == "Paused. A withdrawn ending has left some notes behind, and the birds will clash over them."
 }
+
+test "the caption says so too for a round that was kept before such notes were listed" {
+  tab = test_tabs.open_blank_tab()
+  round = "80-4-0-2-16-0_9-0-160-4-80-160-8-560-210-10-30-210_"
+  tab.store(:local, "latest round", `{"round":"` + round + `","now":1440,"withdrawn_from":960}`)
+  tab.visit("/")
+  expect caption(tab).ends_with("the birds will clash over them.")
+}

@@ -12,7 +12,12 @@ pub action offer(cleared: Performance, is_from_page: Bool = true) {
   count = cleared.round.melody.presses.size
   if count == 0 { return }
   notes = count.with_noun("note", "notes")
-  notice = if is_from_page { "A round of {notes} is cleared." } else { "Your earlier round of {notes} is replaced." }
+  notice = if is_from_page {
+    "A round of {notes} is cleared."
+  } else {
+    "Your earlier round of {notes} is replaced."
+  }
+
   if await toasts.show_with_button(notice, "Undo") {
     session.restore(cleared)
     keeping.keep_change()
