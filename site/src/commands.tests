@@ -1,4 +1,4 @@
-import test_tabs { css, role }
+import test_tabs { css, in_row, role }
 import ./ear { SilentSpeaker, heard, pitches }
 import ./player { caption, open_page, play }
 import ./speaker { Speaker }
@@ -68,4 +68,34 @@ test "neither Space after a click on Take back, nor holding Enter on it, takes a
   expect tab.is_disabled("Take back")
   play(tab, "k")
   expect pitches(:player).last() == 67
+}
+
+test "Enter finishes once she has brought the voices closer, and Space then pauses" {
+  tab = open_page()
+  tab.type("Voices enter", "8")
+  play(tab, "g g")
+  tab.press("enter")
+  expect caption(tab).starts_with("No ending")
+  slider = tab.bounding_box("Voices enter")
+  tab.point_at("Voices enter", slider.width * 0.3, slider.height / 2.0)
+  tab.pointer_down()
+  tab.pointer_up()
+  expect tab.is_visible("3 beats apart")
+  tab.press("enter")
+  expect caption(tab).starts_with("Here's an ending")
+  tab.press("space")
+  expect caption(tab).starts_with("Paused.")
+}
+
+test "Space after a click on Upside down pauses, unless she has come back to it by Tab" {
+  tab = open_page()
+  switch = in_row("Jay", "Upside down")
+  tab.click("Hear an example")
+  tab.click(switch)
+  tab.key_down("space")
+  tab.key_repeat("space")
+  tab.key_up("space")
+  expect caption(tab) == "Paused." and tab.is_checked(switch)
+  for key in ["tab", "shift+tab", "space"] { tab.press(key) }
+  expect caption(tab) == "Paused." and not tab.is_checked(switch)
 }
