@@ -1,4 +1,4 @@
-import test_tabs { css, in_row, role }
+import test_tabs { BrowserTab, css, in_row, role }
 import ./ear { SilentSpeaker, heard, pitches }
 import ./player { caption, open_page, play }
 import ./speaker { Speaker }
@@ -98,4 +98,44 @@ test "Space after a click on Upside down pauses, unless she has come back to it 
   expect caption(tab) == "Paused." and tab.is_checked(switch)
   for key in ["tab", "shift+tab", "space"] { tab.press(key) }
   expect caption(tab) == "Paused." and not tab.is_checked(switch)
+}
+
+// In the order that Tab reaches them.
+fn setup_controls() -> List<Text> {
+  ["Tempo", "Voices enter", "Scale", "Metronome"]
+    + ["Jay", "Martin", "Finch"].flat_map(bird => ["{bird}'s pitch", in_row(bird, "Upside down")])
+}
+
+fn settings(tab: BrowserTab) -> (List<Text>, Int) {
+  (setup_controls().map(control => tab.value(control)), tab.count(css(".choices :checked")))
+}
+
+test "Enter and Space are shortcuts on every setup control, but for a switch or menu reached by Tab" {
+  set_time_limit(180s)
+  controls = setup_controls()
+  place = each(0..controls.size)
+  is_by_mouse = each(true, false)
+  tab = open_page()
+  expect tab.count(css(".choices :is(input, select, button)")) == controls.size
+  play(tab, "f")
+  if is_by_mouse {
+    tab.click(controls[place])
+    if tab.count(css("select:open")) > 0 { tab.press("escape") }
+  } else {
+    tab.click("Tempo")
+    tab.press("shift+tab")
+    for _ in 0..=place { tab.press("tab") }
+  }
+
+  expect tab.is_focused(controls[place])
+  before = settings(tab)
+  is_shortcut = is_by_mouse or tab.attribute(controls[place], "type") == "range"
+  tab.press("space")
+  expect (caption(tab) == "Paused.") == is_shortcut
+  if is_shortcut {
+    expect settings(tab) == before and tab.count(css("select:open")) == 0
+  }
+
+  tab.press("enter")
+  expect tab.is_disabled("Finish") == is_shortcut
 }
