@@ -1,5 +1,6 @@
 // The controls for the setup. They work while the round is going, until it has an ending.
 import ./bird { Bird }
+import ./commands
 import ./pitch { Scale }
 import ./preferences
 import ./session { arrange }
@@ -8,7 +9,7 @@ import ./setup { Shift, Voice, fastest_tempo, followers, slowest_tempo, widest_g
 live chosen = session.setup
 
 pub view Choices() {
-  <fieldset class="choices" aria-label="Setup" disabled={session.ending is not none}>
+  <fieldset class="choices" aria-label="Setup" disabled={session.ending is not none} on.pointerdown={commands.point_at_setup()} on.keydown={commands.key_down_in_setup(event)}>
     <Pace/>
     for voice in followers { <Follower voice={voice}/> }
   </fieldset>
@@ -24,6 +25,7 @@ view Pace() {
       max={fastest_tempo}
       value={@chosen.tempo}
       on.input={arrange(:tempo(value))}
+      on.keydown={commands.give_up_space_and_enter(event)}
     />
     <span class="amount">"{@chosen.tempo} a minute"</span>
 
@@ -35,6 +37,7 @@ view Pace() {
       max={widest_gap}
       value={@chosen.gap}
       on.input={arrange(:gap(value))}
+      on.keydown={commands.give_up_space_and_enter(event)}
     />
     <span class="amount">"{@chosen.gap.with_noun("beat", "beats")} apart"</span>
 
