@@ -175,3 +175,17 @@ test "wherever she pauses, a tap on a key clashes just if the key says so, and o
     tab.click("Take back")
   }
 }
+
+test "a note doesn't stick if she lets go of its key while a menu is open" {
+  set_time_limit(120s)
+  tab = open_page()
+  tab.key_down("h")
+  wait(beat / 2)
+  tab.click(each("Scale", "Jay's pitch"))
+  wait(beat / 2)
+  tab.key_up("h")
+  tab.press("escape")
+  wait(6s)
+  expect tab.count(css(".down")) == 0 and heard(:player) == ["64 at 0.00", "stop at 0.38"]
+  expect heard(:jay) == ["64 at 3.00", "stop at 3.38"]
+}
