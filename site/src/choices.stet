@@ -1,12 +1,25 @@
 // The controls for the setup. They work while the round is going, until it has an ending.
+import browser
 import ./bird { Bird }
 import ./commands
+import ./keyboard
 import ./pitch { Scale }
 import ./preferences
 import ./session { arrange }
 import ./setup { Shift, Voice, fastest_tempo, followers, slowest_tempo, widest_gap }
 
 live chosen = session.setup
+
+// A browser doesn't say that a menu has opened, so this goes by the keys that open one.
+fn key_down_on_menu(event: KeyEvent) {
+  opens = match event.key {
+    " " | "Enter" | "F4" => true
+    "ArrowUp" | "ArrowDown" => event.alt or navigator.user_agent.contains("Mac")
+    else => false
+  }
+
+  if opens { keyboard.end_typed_note() }
+}
 
 pub view Choices() {
   <fieldset class="choices" aria-label="Setup" disabled={session.ending is not none} on.pointerdown={commands.point_at_setup()} on.keydown={commands.key_down_in_setup(event)}>
@@ -42,7 +55,7 @@ view Pace() {
     <span class="amount">"{@chosen.gap.with_noun("beat", "beats")} apart"</span>
 
     <label for="scale">"Scale"</label>
-    <select id="scale" value={@chosen.scale} on.change={arrange(:scale(value))}>
+    <select id="scale" value={@chosen.scale} on.change={arrange(:scale(value))} on.pointerdown={keyboard.end_typed_note()} on.keydown={key_down_on_menu(event)}>
       for scale in Scale.all { <option value={scale.name}>{scale.label}</option> }
     </select>
     <label>
@@ -69,6 +82,8 @@ view Follower(voice: Voice) {
       aria-label="{voice.label}'s pitch"
       value={@transform.shift}
       on.change={arrange(:shift(voice, value))}
+      on.pointerdown={keyboard.end_typed_note()}
+      on.keydown={key_down_on_menu(event)}
     >
       for shift in Shift.all { <option value={shift.name}>{shift.label}</option> }
     </select>

@@ -1,4 +1,5 @@
 // The keys, colored and warned for one beat, and the three ways to play them.
+import browser
 import icons { Icon }
 import ./harmony { Color, key_color }
 import ./pitch { Key, highest_key, lowest_key }
@@ -30,6 +31,9 @@ pub live should_rest = @advice.all(it => it.color == :harsh or it.warning is not
 
 var pressed_at = Clock.monotonic()
 
+// Whether the latest note was played on the computer's keyboard.
+var is_typed = false
+
 fn key_for(event: KeyEvent) -> Key? {
   Key.of(lowest_key + try home_row.find_where(letter => letter.code == event.code))
 }
@@ -38,6 +42,7 @@ fn press(key: Key) {
   release_after.stop()
   session.press(key)
   @pressed_at = Clock.monotonic()
+  @is_typed = false
 }
 
 // Ends the note once it has lasted `length`, which may be at once.
@@ -64,12 +69,22 @@ pub fn key_down(event: KeyEvent) {
   if event.ctrl or event.alt or event.meta { return }
   key = key_for(event) else return
   event.prevent_default()
-  if not event.repeat { strike(key) }
+  if event.repeat { return }
+  strike(key)
+  @is_typed = true
 }
 
 pub fn key_up(event: KeyEvent) {
   if key_for(event) is some(key) { lift(key) }
 }
+
+// An open menu takes the computer's keys, so the page would never hear this one's release.
+pub fn end_typed_note() {
+  if @is_typed and session.performance.held_key() is some(key) { lift(key) }
+}
+
+// The browser has a menu too.
+task mind_right_clicks { document.on_contextmenu(_ => end_typed_note()) }
 
 // A screen reader or the Enter key clicks a button without holding it down.
 fn tap(key: Key) {
@@ -135,7 +150,7 @@ view KeyButton(note: Key) {
       @is_waiting_for_lift = false
       lift(note)
     }
-    on.contextmenu.prevent={}
+    on.contextmenu.prevent={event.stop_propagation()}
     on.click={if event.click_count == 0 { tap(note) }}
   >
     <span class="lamp"></span>
