@@ -51,3 +51,21 @@ test "a finished round counts each beat of a held clash once, however many voice
   expect caption(tab).ends_with("The round has a clash on 6 beats.")
   expect marked_beats(tab) == [2, 3, 4, 5, 6, 7]
 }
+
+test "a copied link opens the same round, and is refused without its last few characters" {
+  tab = open_page(
+    address: "/#round=80-4-0-8-16-0_4-0-160-8-80-160-8-80-160-4-80-160-6-80-160-8-80-160_7-6-4-4-3-2-1-4-3-2-4"
+  )
+  expect caption(tab).starts_with("Everyone came home together on beat 17.")
+  tab.click("Copy link")
+  (_, some(text)) = (tab.copied() else "").cut('=') else panic("the link is copied")
+  expect open_page(address: "/#round={text}").screen().lines()[1..]
+    == tab.screen().lines()[1..].filter(line => not line.contains("is copied"))
+
+  cut = open_page(address: "/#round={text[..text.size - each(1, 8, text.size)]}")
+  expect cut.has_text(
+    css(".toast"),
+    "The round in this link couldn't be read. It may have been cut short.",
+  )
+  expect caption(cut).starts_with("Play any key")
+}
