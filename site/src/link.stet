@@ -20,6 +20,13 @@ pub fn decode(text: Str) -> Round? {
   if round.ending is none { none } else { round }
 }
 
+// Whatever is left of a link that has been cut short, it opens no round at all.
+pub proof fn a_cut_link_is_refused(round: Round, size: Size) {
+  claim if encode(round) is some(text) and size < text.size {
+    decode(text.first_bytes(size)) is none
+  }
+}
+
 // If the round has no ending, the last list is empty.
 pub fn to_text(round: Round) -> Text {
   phrase_start = round.ending?.start() else round.melody.end()

@@ -1,12 +1,18 @@
 import ./search { find_ending }
 import ./tunes { Gesture, ragged_tune, tune }
 
-test "a round reads back as it was" (setup: Setup, gestures: List<Gesture>) {
+test "a round reads back as it was, and no shorter part of its link opens" (
+  setup: Setup,
+  gestures: List<Gesture>,
+) {
+  set_time_limit(120s)
   var round = Round(setup, melody: ragged_tune(gestures))
   expect encode(round) is none and from_text(to_text(round)) == round
   ending = find_ending(round, round.melody.end()) else return
   expect round.end_with(ending)
-  expect encode(round) is some(text) and decode(text) == round
+  text = encode(round) else panic("a round with an ending has a link")
+  expect decode(text) == round
+  for size in 0..text.size { expect decode(text[..size]) is none }
 }
 
 test "a link that has been given out keeps its meaning" {
