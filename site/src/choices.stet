@@ -22,7 +22,13 @@ fn key_down_on_menu(event: KeyEvent) {
 }
 
 pub view Choices() {
-  <fieldset class="choices" aria-label="Setup" disabled={session.ending is not none} on.pointerdown={commands.point_at_setup()} on.keydown={commands.key_down_in_setup(event)}>
+  <fieldset
+    class="choices"
+    aria-label="Setup"
+    disabled={session.ending is not none}
+    on.pointerdown={commands.point_at_setup()}
+    on.keydown={commands.key_down_in_setup(event)}
+  >
     <Pace/>
     for voice in followers { <Follower voice={voice}/> }
   </fieldset>
@@ -55,7 +61,13 @@ view Pace() {
     <span class="amount">"{@chosen.gap.with_noun("beat", "beats")} apart"</span>
 
     <label for="scale">"Scale"</label>
-    <select id="scale" value={@chosen.scale} on.change={arrange(:scale(value))} on.pointerdown={keyboard.end_typed_note()} on.keydown={key_down_on_menu(event)}>
+    <select
+      id="scale"
+      value={@chosen.scale}
+      on.change={arrange(:scale(value))}
+      on.pointerdown={keyboard.end_typed_note()}
+      on.keydown={key_down_on_menu(event)}
+    >
       for scale in Scale.all { <option value={scale.name}>{scale.label}</option> }
     </select>
     <label>

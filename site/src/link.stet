@@ -12,19 +12,52 @@ const rest_number = 0
 
 // A link holds only a round that has an ending, so these two return none for any other.
 pub fn encode(round: Round) -> Text? {
-  if round.ending is none { none } else { to_text(round) }
+  if round.ending is none { none } else { with_size(to_text(round)) }
 }
 
 pub fn decode(text: Str) -> Round? {
-  round = try from_text(text)
+  round = try from_text(try without_size(text))
   if round.ending is none { none } else { round }
 }
 
+// A phrase can come home before its end, so only the size shows that some of it is missing.
+fn with_size(text: Str) -> Text { "n{text.size}_{text}" }
+
+// Older links have no size. They begin with a digit, so no part of a new one can pass for one.
+fn without_size(link: Str) -> Str? {
+  sized = link.strip_prefix("n") else return link
+  (size, some(text)) = sized.cut('_') else return none
+  if size.to_int() == text.size { text } else { none }
+}
+
 // Whatever is left of a link that has been cut short, it opens no round at all.
-pub proof fn a_cut_link_is_refused(round: Round, size: Size) {
-  claim if encode(round) is some(text) and size < text.size {
-    decode(text.first_bytes(size)) is none
+pub proof fn a_cut_link_is_refused(round: Round, part: Str) {
+  claim if encode(round) is some(text) and text.starts_with(part) and part.size < text.size {
+    decode(part) is none
   }
+
+  if encode(round) is some(text) and text.starts_with(part) and part.size < text.size {
+    if part.is_empty() { prove from_text(part) is none } else { a_cut_shows(to_text(round), part) }
+  }
+}
+
+proof fn a_cut_shows(text: Str, part: Str) {
+  require with_size(text).starts_with(part) and 0 < part.size < with_size(text).size
+  claim without_size(part) is none
+
+  digits = "{text.size}"
+  link = with_size(text)
+  prove link.size == digits.size + 2 + text.size
+  prove link[0] == 'n' and link[digits.size + 1] == '_'
+  prove every i in 0..digits.size { link[i + 1] == digits[i] and digits[i] != '_' }
+  prove digits.to_int() == text.size
+  sized = part.strip_prefix("n") else return
+  prove every i in 0..sized.size { sized[i] == link[i + 1] }
+  (size, some(rest)) = sized.cut('_') else return
+  prove sized[size.size] == '_'
+  prove size.size == digits.size
+  prove size == digits
+  prove rest.size < text.size
 }
 
 // If the round has no ending, the last list is empty.

@@ -19,6 +19,7 @@ test "a link that has been given out keeps its meaning" {
   var round = Round(Setup { gap: 1, scale: :minor }, melody: tune([4, 2]))
   expect round.end_with(Ending { first_beat: 2, phrase: [2, 0] })
   expect decode("80-1-1-8-16-0_8-0-220-6-20-220_2-6-4") == round
+  expect decode("n36_80-1-1-8-16-0_8-0-220-6-20-220_2-6-4") == round
 }
 
 test "a link that's cut short, out of range or ends away from home is refused" {

@@ -11,7 +11,9 @@ test "a link opens its round, which can be heard and passed on" {
   tab = open_page(address: address)
   expect caption(tab) == "Everyone came home together on beat 4. The round has no clash."
   tab.click("Copy link")
-  expect tab.copied() is some(copied) and copied.starts_with("http") and copied.ends_with(address)
+  expect tab.copied() is some(copied)
+    and copied.starts_with("http")
+    and copied.ends_with(address.replace("=", "=n36_"))
   tab.click("Listen")
   wait(6s)
   expect heard(:martin) == ["55 at 1.50", "stop at 2.19", "51 at 2.25", "stop at 4.50"]
