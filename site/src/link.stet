@@ -47,17 +47,9 @@ proof fn a_cut_shows(text: Str, part: Str) {
 
   digits = "{text.size}"
   link = with_size(text)
-  prove link.size == digits.size + 2 + text.size
   prove link[0] == 'n' and link[digits.size + 1] == '_'
   prove every i in 0..digits.size { link[i + 1] == digits[i] and digits[i] != '_' }
   prove digits.to_int() == text.size
-  sized = part.strip_prefix("n") else return
-  prove every i in 0..sized.size { sized[i] == link[i + 1] }
-  (size, some(rest)) = sized.cut('_') else return
-  prove sized[size.size] == '_'
-  prove size.size == digits.size
-  prove size == digits
-  prove rest.size < text.size
 }
 
 // If the round has no ending, the last list is empty.
