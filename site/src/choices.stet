@@ -1,5 +1,4 @@
 // The controls for the setup. They work while the round is going, until it has an ending.
-import browser
 import ./bird { Bird }
 import ./commands
 import ./keyboard
@@ -12,13 +11,18 @@ live chosen = session.setup
 
 // A browser doesn't say that a menu has opened, so this goes by the keys that open one.
 fn key_down_on_menu(event: KeyEvent) {
-  opens = match event.key {
-    " " | "Enter" | "F4" => true
-    "ArrowUp" | "ArrowDown" => event.alt or navigator.user_agent.contains("Mac")
-    else => false
-  }
+  if event.key is " " | "Enter" | "F4" { keyboard.end_typed_note() }
+  if event.key is "ArrowUp" | "ArrowDown" { see_if_menu_opens() }
+}
 
-  if opens { keyboard.end_typed_note() }
+// An arrow opens a menu with Alt, or by itself on a Mac. Otherwise it just changes the choice.
+action see_if_menu_opens() {
+  restart if running
+
+  await sleep(1ms)
+
+  // Inside `:is`, a browser that has no `:open` just finds nothing.
+  if not Window.find(":is(select:open)", "id").is_empty() { keyboard.end_typed_note() }
 }
 
 pub view Choices() {
