@@ -1,5 +1,7 @@
 # Reviews
 
+Of what's below, these are still open: Take back by a second finger, the metronome's stutter through wireless headphones, and the Undo notice that covers a short phone's keys. The rest has been mended, or is now a rule in README.md.
+
 ## 2027-01-08, at 14cdd92
 
 I drove the built page in headless Chromium. Beats are numbered from 1, and the setup is the page's first one, except as stated.
