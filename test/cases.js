@@ -160,9 +160,11 @@ const cases = {
   // This is here since a page test can't read a style.
   async "the keys are painted as the help's legend says"() {
     await play("f", 0, 0.5);
-    await until(2.7);
+
+    // The help pauses the round, so it's opened when a key would count on Jay's first beat.
+    await until(3);
     click("How it works");
-    await until(2.8);
+    await until(3.1);
     const paints = ["sweet", "tense", "harsh"].map((color) => {
       const key = document.querySelector(`.key[data-color=${color}]`);
       key.style.transition = "none";
