@@ -1,11 +1,9 @@
 import test_tabs { BrowserTab, css, open_blank_tab, wait }
 import ./ear { SilentSpeaker, pitches }
-import ./player { beat, caption, close, offers, open_page, play, take_newest_offer }
+import ./player { beat, caption, close, friends_link, offers, open_page, play, take_newest_offer }
 import ./speaker { Speaker }
 
 with test_tabs
-
-const friends_link = "/#round=80-1-1-8-16-0_8-0-220-6-20-220_2-6-4"
 
 // This uses the real speaker. A reload hushes it, and a page that's unloading can't reach a fake.
 test "a round outlasts a reload" {

@@ -6,6 +6,8 @@ import ./setup { Setup, Shift, Transform, followers }
 // A beat, at the tempo that the page starts with.
 pub const beat = 750ms
 
+pub const friends_link = "/#round=80-1-1-8-16-0_8-0-220-6-20-220_2-6-4"
+
 // Ten frames a second keeps the tests quick, and shows that timing doesn't depend on frames.
 pub fn open_page(address: Str = "/") -> BrowserTab {
   tab = open_tab(address)
