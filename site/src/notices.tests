@@ -1,4 +1,5 @@
 // Where the notices lie: off the keys and the bar, with every Undo in reach.
+import random
 import test_tabs { BoundingBox, BrowserTab, css, open_blank_tab, wait }
 import ./ear { SilentSpeaker, pitches }
 import ./player { beat, caption, close, friends_link, offers, open_page, play }
@@ -52,11 +53,13 @@ fn touch_key(tab: BrowserTab, screen: Screen, name: Str, depth: F64) {
   touch(tab, key.x + key.width / 2.0, key.y + 2.0 + depth * (visible - 4.0))
 }
 
+// The page's toasts are in one list, and Stet's own notices in another. Neither may hide the other.
 fn expect_clear_controls(tab: BrowserTab) {
   expect is_at_top(tab)
-  controls = tab.bounding_boxes(css(".key, .buttons button"))
-  for notice in tab.bounding_boxes(css(".toast")) {
-    expect not controls.any(control => control.overlaps(notice))
+  controls = tab.bounding_boxes(css(".key, .buttons button, [aria-label='How it works']"))
+  lists = tab.bounding_boxes(css(".toasts, #notices"))
+  for i, list in lists {
+    expect not (controls + lists[..i]).any(other => other.overlaps(list))
   }
 }
 
@@ -136,4 +139,163 @@ test "four offers of Undo are all in sight, and off the keys and the bar" {
     expect is_within(notice, list)
     tab.point_at(undo_at(i + 1), 10.0, 10.0)
   }
+}
+
+// In this order, each can be brought up after the one before.
+type Notice =
+  | welcome_back
+  | link_opened
+  | link_copied
+  | too_long_to_save
+  | link_broken
+  | cleared
+  | replaced
+  | not_saved
+
+// Returns some of the notice's words.
+fn bring_up(tab: BrowserTab, notice: Notice) -> Str {
+  match notice {
+    :welcome_back => {
+      tab.press("f")
+      tab.hide()
+      tab.reload()
+      tab.show()
+      "as you left it"
+    }
+    :link_opened => {
+      tab.visit("/#round=80-1-1-8-16-0_8-96000-220-6-20-220_402-6-4")
+      "This link holds a round"
+    }
+    :link_copied => {
+      tab.click("Copy link")
+      "is copied"
+    }
+    :too_long_to_save => {
+      tab.click("Save sound")
+      "too long to save"
+    }
+    :link_broken => {
+      tab.visit("/#round=80-1")
+      "couldn't be read"
+    }
+    :cleared => {
+      tab.click("New round")
+      "A round of 4 notes is cleared"
+    }
+    :replaced => {
+      tab.press("g")
+      "is replaced"
+    }
+    :not_saved => {
+      tab.set_storage_full(true)
+      tab.press("h")
+      "couldn't be saved"
+    }
+  }
+}
+
+// Two are tiny, two are on either side of the change to the sideways layout, and four are drawn.
+fn many_screens(is_touch: Bool) -> List<Screen> {
+  var sizes: List<(Int, Int)> = [(320, 480), (568, 260), (800, 512), (800, 513)]
+  var dice = random.new(u64(if is_touch { 1 } else { 2 }))
+  for _ in 0..4 { sizes.push((320 + dice.below(1600), 320 + dice.below(800))) }
+  sizes.map(((width, height)) => Screen { width, height, is_touch })
+}
+
+fn expect_keys_to_play(tab: BrowserTab, screen: Screen) {
+  for (name, depth) in [("low sol", 0.0), ("mi", 0.5), ("high do", 1.0)] {
+    if tab.bounding_box(name).y + 4.0 > F64(screen.height) { continue }
+    before = notes(tab)
+    touch_key(tab, screen, name, depth)
+    expect notes(tab) == before + 1
+  }
+}
+
+// Turns the wheel over the list, and fails if anything covers the Undo.
+fn expect_undo_in_reach(tab: BrowserTab, screen: Screen, place: Int) {
+  list = tab.bounding_box(css(".toasts"))
+  undo = undo_at(place)
+  expect is_within(list, screen.box())
+  tab.scroll_by(css(".toasts"), 0.0, tab.bounding_box(undo).y - list.y - 4.0)
+  expect is_within(tab.bounding_box(undo), list)
+  tab.point_at(undo, 10.0, 10.0)
+  expect is_at_top(tab)
+}
+
+// Little time passes, so the notices pile up.
+test "on any screen, notices of every kind and number leave the keys and each Undo in reach" {
+  set_time_limit(300s)
+  screens = many_screens(each(true, false))
+  tab = open_on(screens[0])
+  keys = screens.map(screen => {
+    tab.resize(screen.width, screen.height)
+    keys_box(tab)
+  })
+
+  for notice in Notice.all {
+    words = bring_up(tab, notice)
+    expect tab.has_text(css(".toast, #notices"), words)
+    for i in 0..2 {
+      tab.resize(screens[i].width, screens[i].height)
+      expect_clear_controls(tab)
+      expect keys_box(tab) == keys[i]
+    }
+  }
+
+  for _ in 0..10 {
+    tab.click("Start over")
+    tab.press("f")
+  }
+
+  for i, screen in screens {
+    tab.resize(screen.width, screen.height)
+    expect_clear_controls(tab)
+    expect keys_box(tab) == keys[i]
+    expect_keys_to_play(tab, screen)
+    for place in [10, 5, 1] { expect_undo_in_reach(tab, screen, place) }
+  }
+}
+
+// Nine rounds are cleared at one moment, and the first of them has three notes.
+fn pile_up_offers(screen: Screen) -> BrowserTab {
+  tab = open_on(screen)
+  tab.set_storage_full(true)
+  for letters in ["f g h", "k", "k", "k", "k", "k", "k", "k", "k"] {
+    for letter in letters.words() { tab.press(letter) }
+    tab.tap("Start over")
+  }
+
+  tab
+}
+
+test "a finger can scroll to the oldest of many Undos in its last second, even over the help" {
+  set_time_limit(120s)
+  tab = pile_up_offers(each(upright[1], sideways[1]))
+  if each(false, true) { tab.tap("How it works") }
+  wait(9500ms)
+  list = tab.bounding_box(css(".toasts"))
+  expect not list.overlaps(tab.bounding_box(css("#notices")))
+  expect not is_within(tab.bounding_box(undo_at(9)), list)
+  for _ in 0..3 {
+    tab.finger_down(css(".toasts"), 40.0, list.height - 10.0)
+    tab.finger_move(css(".toasts"), 40.0, 10.0)
+    tab.finger_up()
+  }
+
+  expect is_within(tab.bounding_box(undo_at(9)), list) and is_at_top(tab)
+  tab.tap(undo_at(9))
+  expect notes(tab) == 3
+}
+
+test "offers that are left alone go after ten seconds, and the keys stay put" {
+  set_time_limit(120s)
+  tab = pile_up_offers(upright[1])
+  keys = keys_box(tab)
+  wait(9900ms)
+  expect offers(tab).size == 9
+  wait(200ms)
+  expect offers(tab).is_empty() and keys_box(tab) == keys
+  tab.tap("Dismiss")
+  expect not tab.is_visible("Your changes couldn't be saved on this device.")
+    and keys_box(tab) == keys
 }
