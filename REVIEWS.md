@@ -1,6 +1,6 @@
 # Reviews
 
-Of what's below, these are still open: Take back by a second finger, the metronome's stutter through wireless headphones, and the Undo notice that covers a short phone's keys. The rest has been mended, or is now a rule in README.md.
+Of what's below, these are still open: Take back by a second finger, and the metronome's stutter through wireless headphones. The rest has been mended, or is now a rule in README.md.
 
 ## 2027-01-08, at 14cdd92
 

@@ -1,3 +1,4 @@
+import notices
 import widgets/toasts
 import ./browser_speaker { BrowserSpeaker }
 import ./caption { Caption }
@@ -33,6 +34,6 @@ view Page() {
     <Transport/>
     <Keyboard/>
     <Choices/>
-    <toasts.ToastList/>
+    <toasts.ToastList class.below-strip={not notices.all.is_empty()}/>
   </main>
 }
