@@ -198,6 +198,21 @@ test "a round that this tab never showed is offered back when a new one takes it
   }
 }
 
+test "a friend's round that Undo brings back doesn't become the kept one"
+    with Speaker = SilentSpeaker {} {
+  first = open_page()
+  play(first, "f g h")
+  first.click("Pause")
+  hers = round_shown(first)
+  close(first)
+
+  tab = open_page(address: friends_link)
+  friends = round_shown(tab)
+  tab.click("New round")
+  tab.click("Undo")
+  expect round_shown(tab) == friends and round_shown(open_page()) == hers
+}
+
 test "listening to an older round leaves the newer one kept" with Speaker = SilentSpeaker {} {
   older = open_page()
   play_until(older, :finished)
