@@ -63,6 +63,14 @@ test "the setup is remembered" {
   expect tab.is_visible("1 beat apart") and tab.is_checked(in_row("Finch", "Upside down"))
 }
 
+test "the metronome stays off after a reload" {
+  tab = open_page()
+  expect tab.is_checked("Metronome")
+  tab.click("Metronome")
+  tab.reload()
+  expect not tab.is_checked("Metronome")
+}
+
 // Returns what each control shows: the tempo, the gap, the scale, and then two for each bird.
 fn settings(tab: BrowserTab) -> List<Text> {
   ["Tempo", "Voices enter", "Scale"].map(label => tab.value(label)) + followers.flat_map(bird => {

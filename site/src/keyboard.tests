@@ -45,6 +45,19 @@ test "the colors follow the chosen scale, the gap, and each bird's own shift" {
   expect colors(tab) == "sweet sweet sweet tense sweet harsh sweet"
 }
 
+test "the keys are named and colored in Dorian and Lydian too" {
+  tab = open_page()
+  tab.type("Scale", "Dorian")
+  expect tab.texts(css(".syllable")).join(" ") == "sol la te do re me fa sol la te do"
+  tab.type("Scale", "Lydian")
+  expect tab.texts(css(".syllable")).join(" ") == "sol la ti do re mi fi sol la ti do"
+  play(tab, "f")
+  wait(beat * 3)
+  expect tab.is_visible("Due on beat 5")
+  expect tab.texts(css(".key .color")).join(" ")
+    == "sweet sweet harsh sweet tense sweet harsh sweet sweet harsh sweet"
+}
+
 // This is README.md's rule, on MIDI numbers. It shares no code with the page's.
 fn color_by_ear(pitch: Int, others: [Int]) -> Str {
   distances = others.map(other => (pitch - other).abs() % 12).map(up => min(up, 12 - up))

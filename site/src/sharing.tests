@@ -71,3 +71,18 @@ test "a copied link opens the same round, and is refused without its last few ch
   )
   expect caption(cut).starts_with("Play any key")
 }
+
+test "a link opens its finished round, but not with anything added to its end" {
+  whole = "/#round=n63_80-4-0-8-16-0_4-0-160-5-80-160-6-80-160_4-6-5-4-3-1-2-1-3-4-5-4"
+  tab = open_page(address: whole)
+  expect tab.has_text(css(".toast"), "This link holds a round. Press Listen to hear it.")
+  expect tab.texts(css(".phrase")) == ["mi re do ti sol la sol ti do re do"]
+  expect caption(tab) == "Everyone came home together on beat 15. The round has no clash."
+
+  longer = open_page(address: whole + each(".", ")", "4", "-4"))
+  expect longer.has_text(
+    css(".toast"),
+    "The round in this link couldn't be read. It may have been cut short.",
+  )
+  expect caption(longer).starts_with("Play any key")
+}

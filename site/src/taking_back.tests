@@ -310,3 +310,21 @@ test "the caption says so too for a round that was kept before such notes were l
   tab.visit("/")
   expect caption(tab).ends_with("the birds will clash over them.")
 }
+
+test "a round that was kept just after an ending was withdrawn still knows which notes are hers" {
+  tab = test_tabs.open_blank_tab()
+  kept = `{"round":"80-4-0-2-16-0_9-0-168-4-38-163-8-591-210-9-30-210-11-30-210-8-30-210-7-30-210-8-30-210-9-30-210-7-30-210-6-30-87_13-4-8-7-5-2-2-4-5-4","now":3006,"is_replay":false,"withdrawn_from":960,"leftovers":[960,1200,1440,1680,1920,2160,2400,2640,2880]}`
+  tab.store(:local, "latest round", kept)
+  tab.visit("/")
+  expect tab.stored(:session, "round") == kept
+
+  // Her la and do have scrolled off the score, but Finch's copies of them haven't.
+  hers: List<Text> = ["2880 to 3048", "3086 to 3249"]
+  for left in [2, 1, 0] {
+    expect drawn(tab, :finch)[..left + 1] == hers[..left] + ["3840 to 4050"]
+    expect caption(tab) == "Paused. In this ending, the birds will clash on the way."
+    expect phrase(tab) == "do sol fa re la la do re do" and marked_beats(tab) == [17, 21]
+    expect tab.is_disabled("Take back") == (left == 0)
+    tab.press("backspace")
+  }
+}

@@ -184,3 +184,15 @@ test "when no ending is smooth Finish offers one, and says so for as long as it'
   tab.click("Keep playing")
   expect marked_beats(tab).is_empty() and caption(tab) == "Paused."
 }
+
+// This is README.md's example.
+test "do, re and mi come home on beat 15, and can be heard again" {
+  tab = open_page()
+  play(tab, "f g h")
+  tab.press("enter")
+  expect tab.texts(css(".phrase")) == ["mi re do ti sol la sol ti do re do"]
+  expect becomes_true(beat * 21, () => tab.is_visible("New round"))
+  expect caption(tab) == "Everyone came home together on beat 15. The round has no clash."
+  tab.click("Listen")
+  expect caption(tab) == "Here's the whole round."
+}
