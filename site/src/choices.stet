@@ -1,13 +1,16 @@
 // The controls for the setup. They work while the round is going, until it has an ending.
 import ./bird { Bird }
 import ./commands
+import ./keeping
 import ./keyboard
 import ./pitch { Scale }
 import ./preferences
-import ./session { arrange }
-import ./setup { Shift, Voice, fastest_tempo, followers, slowest_tempo, widest_gap }
+import ./session
+import ./setup { Choice, Shift, Voice, fastest_tempo, followers, slowest_tempo, widest_gap }
 
 live chosen = session.setup
+
+fn arrange(choice: Choice) { keeping.change_round(:arrange(choice)) }
 
 // A browser doesn't say that a menu has opened, so this goes by the keys that open one.
 fn key_down_on_menu(event: KeyEvent) {

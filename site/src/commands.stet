@@ -1,5 +1,6 @@
 // The shortcuts, which let the player keep her hands on the keys.
 import widgets/shortcuts { Command, Listener }
+import ./keeping
 import ./session
 
 pub type Shortcut = take_back | pause | finish | decline
@@ -43,9 +44,9 @@ fn run(event: KeyEvent) {
   // A menu counts as a text field, which would keep Backspace, but nothing is typed on this page.
   shortcut = @listener.press(KeyEvent { ..event, in_text_field: false }, list) else return
   match shortcut {
-    :take_back => session.take_back()
+    :take_back => keeping.change_round(:take_back)
     :pause => session.pause_or_resume()
-    :finish => session.finish()
-    :decline => session.decline_ending()
+    :finish => keeping.change_round(:finish)
+    :decline => keeping.change_round(:decline_ending)
   }
 }

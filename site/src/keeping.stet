@@ -1,51 +1,113 @@
-// Keeps the player's round in the browser, so that it outlasts a reload or a closed tab.
-import json { Json }
+// Decides when her round is kept in the browser, forgotten or offered back:
+//
+// - A change makes the round on the page the kept one, and so does Undo.
+// - Its progress is saved too, but never over a round that another tab has kept since.
+// - Start over forgets it.
+// - A round is offered back when another takes its place, on the page or as the kept one.
 import storage
 import widgets/toasts
-import ./link
+import ./kept { Kept, nothing }
 import ./performance { Performance }
-import ./session
+import ./pitch { Key }
+import ./preferences
+import ./round { Round }
+import ./session { Change }
 import ./sharing
-import ./undo
-
-// `round` is written as it is in a link, and is empty if there's none.
-data Kept {
-  round: Text = "",
-  now: Size = 0,
-  is_replay: Bool = false,
-  withdrawn_from: Int? = none,
-  leftovers: List<Int>? = none,
-}
-
-Kept is Json
 
 // A reload brings back the tab's own round, and a new tab gets whichever she changed last.
-live own_slot = storage.slot("round", Kept {}, area: :session)
-live latest_slot = storage.slot("latest round", Kept {})
+live own_slot = storage.slot("round", nothing, area: :session)
+live latest_slot = storage.slot("latest round", nothing)
 
-// The round that's on the page, as this tab last found it or left it in the latest slot. If that
-// slot holds anything else, it's a different round.
-var known_as = ""
+// The copy of this page's round that the tab last read from a slot, or wrote to the latest one.
+// Every tab writes to that slot, so other music there means that another round has been kept since.
+var last_copy = nothing
 
-fn on_the_page() -> Kept? {
-  performance = session.performance
-  if not performance.is_her_own { return none }
-  Kept {
-    round: link.to_text(performance.round),
-    now: performance.now,
-    is_replay: performance.is_replay,
-    withdrawn_from: performance.withdrawn_from,
-    leftovers: performance.leftovers,
+pub fn change_round(change: Change) {
+  if session.make(change) { make_it_the_kept_one() }
+}
+
+// A key that another has taken over from has nothing left to release.
+pub fn release(key: Key) {
+  if session.performance.held_key() != key { return }
+  session.let_go()
+  save_progress()
+}
+
+pub fn start_over() {
+  // This comes first, since only the round that's on the page can be forgotten.
+  forget()
+  replace_round(Performance(Round(preferences.last_setup)))
+  session.wait_for_first_key()
+  sharing.drop_link()
+}
+
+pub fn play_example(take round: Round) {
+  replace_round(Performance(round))
+  session.play_from_start()
+}
+
+fn undo(take lost: Performance) {
+  replace_round(lost)
+  make_it_the_kept_one()
+  sharing.drop_link()
+}
+
+fn replace_round(take other: Performance) {
+  // The pause ends a held note, so the round is offered back as she last heard it.
+  session.pause()
+  if other.round != session.performance.round { offer_back(session.performance, :cleared) }
+
+  // What she plays next is a new round, and no later copy of the one that has gone.
+  if not other.is_her_own { @last_copy = nothing }
+  session.restore(other)
+}
+
+// A round is cleared from the page, or replaced as the kept one, even if this tab never showed it.
+type Loss = cleared | replaced
+
+// Each round has an offer of its own, so clearing one never withdraws another's.
+action offer_back(lost: Performance, loss: Loss) {
+  overlap if running
+
+  count = lost.round.melody.presses.size
+  if count == 0 { return }
+  notes = count.with_noun("note", "notes")
+  notice = match loss {
+    :cleared => "A round of {notes} is cleared."
+    :replaced => "Your earlier round of {notes} is replaced."
+  }
+
+  if await toasts.show_with_button(notice, "Undo") { undo(lost) }
+}
+
+// Nothing else may put her round in the place of another that's kept.
+fn make_it_the_kept_one() {
+  hers = Kept.of(session.performance) else return
+  earlier = latest()
+  is_another = not earlier.has_same_music(@last_copy) and not earlier.has_same_music(hers)
+  @own_slot.set(hers)
+  set_latest(hers)
+  if is_another and not @latest_slot.has_failed and earlier.performance() is some(lost) {
+    offer_back(lost, :replaced)
   }
 }
 
-fn Kept.performance(self) -> Performance? {
-  round = try link.from_text(@round)
-
-  // An older version of the page kept no list of leftovers.
-  leftovers = @leftovers else round.starts_from(@withdrawn_from else Int.max_value())
-  Performance.left_at(round, @now, @is_replay, @withdrawn_from, leftovers: leftovers)
+// Notes how far the round has got, and how long its last note was held.
+fn save_progress() {
+  hers = Kept.of(session.performance) else return
+  if hers == @own_slot.value { return }
+  @own_slot.set(hers)
+  if is_still_the_kept_one() { set_latest(hers) }
 }
+
+// Empties the slots that have her round, or a reload or a new tab would bring it back.
+fn forget() {
+  if not session.performance.is_her_own { return }
+  if is_still_the_kept_one() { set_latest(nothing) }
+  @own_slot.set(nothing)
+}
+
+fn is_still_the_kept_one() -> Bool { latest().has_same_music(@last_copy) }
 
 // A tab that was frozen hasn't heard what the others have stored.
 fn latest() -> Kept {
@@ -53,63 +115,57 @@ fn latest() -> Kept {
   @latest_slot.value
 }
 
-fn set_latest(kept: Kept) {
-  @latest_slot.set(kept)
-  if not @latest_slot.has_failed { @known_as = kept.round }
+fn set_latest(hers: Kept) {
+  @latest_slot.set(hers)
+  if not @latest_slot.has_failed { @last_copy = hers }
 }
 
-// She has changed the round on the page or brought it back, which makes it the kept one. Nothing
-// else may put it in another's place.
-pub fn keep_change() {
-  kept = on_the_page() else return
-  replaced = latest()
-  is_different = replaced.round != @known_as and replaced.round != kept.round
-  @own_slot.set(kept)
-  set_latest(kept)
-  if is_different and not @latest_slot.has_failed and replaced.performance() is some(earlier) {
-    undo.offer(earlier, is_from_page: false)
+task open_link {
+  restart on sharing.fragment
+
+  if sharing.linked_round is some(round) {
+    save_progress()
+    replace_round(Performance(round))
+    session.skip_to_end()
+    toasts.show("This link holds a round. Press Listen to hear it.")
+  } else if sharing.has_link {
+    toasts.show(
+      "The round in this link couldn't be read. It may have been cut short.",
+      kind: :error,
+    )
   }
-}
-
-// Notes how far the round has got, and how long its last note was held.
-pub fn keep_progress() {
-  kept = on_the_page() else return
-  if kept == @own_slot.value { return }
-  @own_slot.set(kept)
-  if latest().round == @known_as { set_latest(kept) }
-}
-
-// Her round has left the page, so what she plays next is a different one.
-pub fn part_with_round() { @known_as = "" }
-
-// Without this, a reload would bring back a round that has been cleared.
-pub fn forget() {
-  if not session.performance.is_her_own { return }
-  if latest().round == @known_as { set_latest(Kept {}) }
-  @own_slot.set(Kept {})
 }
 
 task bring_back {
   if sharing.linked_round is not none { return }
-  kept = @own_slot.found else @latest_slot.value
-  performance = kept.performance() else return
-  @own_slot.set(kept)
-  @known_as = kept.round
-  session.restore(performance)
+  hers = @own_slot.found else @latest_slot.value
+  performance = hers.performance() else return
+  @own_slot.set(hers)
+  @last_copy = hers
+  replace_round(performance)
   toasts.show("Here's your round, as you left it.")
 }
 
-task keep_on_leaving {
+// The browser may freeze or discard a hidden tab at once.
+task save_on_looking_away {
+  loop {
+    await Window.wait_for(["blur", "visibilitychange"])
+    session.look_away()
+    save_progress()
+  }
+}
+
+task save_on_leaving {
   loop {
     await Window.wait_for(["pagehide"])
-    keep_progress()
+    save_progress()
   }
 }
 
 // A tab that crashes gives no warning.
-task keep_regularly {
+task save_regularly {
   loop {
     await sleep(5s)
-    keep_progress()
+    save_progress()
   }
 }

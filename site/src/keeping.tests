@@ -82,7 +82,7 @@ fn recover_from(tab: BrowserTab, mishap: Mishap) -> BrowserTab {
       if mishap == :close_and_open_a_link {
         other = open_page(address: friends_link)
         wait(6s)
-        start_over(other)
+        clear_the_page(other)
         other.close()
       }
 
@@ -90,7 +90,7 @@ fn recover_from(tab: BrowserTab, mishap: Mishap) -> BrowserTab {
     }
     :play_in_another_tab => {
       other = open_page()
-      start_over(other)
+      clear_the_page(other)
       play(other, "l")
       other.hide()
       tab.reload()
@@ -100,7 +100,7 @@ fn recover_from(tab: BrowserTab, mishap: Mishap) -> BrowserTab {
       tab.click("Undo")
     }
     :start_over_and_play | :start_over_and_hear_the_example => {
-      start_over(tab)
+      clear_the_page(tab)
       if mishap == :start_over_and_play { play(tab, "l") } else { tab.click("Hear an example") }
       tab.click("Undo")
     }
@@ -109,7 +109,7 @@ fn recover_from(tab: BrowserTab, mishap: Mishap) -> BrowserTab {
   tab
 }
 
-fn start_over(tab: BrowserTab) {
+fn clear_the_page(tab: BrowserTab) {
   for label in ["Keep playing", "Skip to the end", "New round", "Start over"] {
     if tab.is_visible(label) { tab.click(label) }
   }
@@ -277,4 +277,14 @@ test "a round that Undo brings back is kept at once" with Speaker = SilentSpeake
   tab.click("Undo")
   wait(500ms)
   expect caption(open_page()) == "Paused." and notes(open_page()) == 3
+}
+
+test "a broken link leaves her round on the page, and both have a notice"
+    with Speaker = SilentSpeaker {} {
+  first = open_page()
+  play(first, "f g h")
+  close(first)
+  tab = open_page(address: friends_link[..30])
+  expect notes(tab) == 3
+  expect tab.texts(css(".toast")).map(text => text.contains("couldn't be read")) == [false, true]
 }

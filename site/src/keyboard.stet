@@ -2,6 +2,7 @@
 import browser
 import icons { Icon }
 import ./harmony { Color, key_color }
+import ./keeping
 import ./pitch { Key, highest_key, lowest_key }
 import ./session
 import ./speaker { Speaker }
@@ -40,7 +41,7 @@ fn key_for(event: KeyEvent) -> Key? {
 
 fn press(key: Key) {
   release_after.stop()
-  session.press(key)
+  keeping.change_round(:press(key))
   @pressed_at = Clock.monotonic()
   @is_typed = false
 }
@@ -51,7 +52,7 @@ action release_after(key: Key, length: Duration) {
 
   remaining = length - (Clock.monotonic() - @pressed_at)
   if remaining > 0s { await sleep(remaining) }
-  session.release(key)
+  keeping.release(key)
 }
 
 // A key that another has taken over from mustn't displace that one's release.

@@ -1,6 +1,6 @@
-// The round that's on the page, and the clock that moves it along.
+// The round that's on the page, and the clock that moves it along. The page changes or replaces
+// that round by way of keeping.stet, so that none is lost.
 import ./beats { beat_of, coming_beat }
-import ./keeping
 import ./melody { ticks_per_beat }
 import ./performance { Performance, Sound }
 import ./pitch { Key }
@@ -8,7 +8,6 @@ import ./preferences
 import ./round { Round }
 import ./setup { Choice }
 import ./speaker { Speaker, seconds_now }
-import ./undo
 
 pub type Phase = ready | playing | paused | finished
 
@@ -28,8 +27,25 @@ pub live found_no_ending = say_no_ending.running
 // paused, it's the beat that a key would count on.
 pub live advised_beat = if @phase == :paused { beat_of(@now) } else { coming_beat(@now) }
 
-pub fn press(key: Key) {
-  if @ending is not none { return }
+// All that she can do to a round itself. Pausing and listening only move her through it.
+pub type Change = press(Key) | take_back | arrange(Choice) | finish | decline_ending
+
+// Returns false if the change couldn't be made.
+pub fn make(change: Change) -> Bool {
+  match change {
+    :press(key) => press(key)
+    :take_back => take_back()
+    :arrange(choice) => {
+      arrange(choice)
+      true
+    }
+    :finish => finish()
+    :decline_ending => decline_ending()
+  }
+}
+
+fn press(key: Key) -> Bool {
+  if @ending is not none { return false }
 
   // The key that ends a pause starts just where the round stood, on the beat that it advised on.
   if @phase == :playing { catch_up() } else { resume() }
@@ -41,31 +57,24 @@ pub fn press(key: Key) {
     Speaker.sing(:player, @setup.scale.pitch(key), seconds_now())
   }
 
-  keeping.keep_change()
+  true
 }
 
-// A key that another has taken over from has nothing left to release.
-pub fn release(key: Key) {
-  if @performance.held_key() != key { return }
-  let_go()
-  keeping.keep_progress()
-}
-
-fn let_go() {
+pub fn let_go() {
   if @performance.held_key() is none { return }
   catch_up()
   @performance.release()
   Speaker.sing(:player, none, seconds_now())
 }
 
-pub fn take_back() {
+fn take_back() -> Bool {
   catch_up()
-  if not @performance.can_take_back() { return }
+  if not @performance.can_take_back() { return false }
   had_ending = @ending is not none
   @performance.take_back()
   if had_ending and @ending is none { say_no_ending() }
   resend()
-  keeping.keep_change()
+  true
 }
 
 pub fn pause() {
@@ -91,26 +100,26 @@ fn resume(after_seconds: F64 = 0.0) {
   resend()
 }
 
-pub fn arrange(choice: Choice) {
+fn arrange(choice: Choice) {
   catch_up()
   @performance.arrange(@setup.with_choice(choice))
   say_no_ending.stop()
   set_clock()
   resend()
   preferences.remember(choice)
-  keeping.keep_change()
 }
 
-pub fn finish() {
-  if not @can_finish { return }
+fn finish() -> Bool {
+  if not @can_finish { return false }
   catch_up()
-  if @performance.finish() {
-    say_no_ending.stop()
-    if @phase == :paused { resume() } else { resend() }
-    keeping.keep_change()
-  } else {
+  if not @performance.finish() {
     say_no_ending()
+    return false
   }
+
+  say_no_ending.stop()
+  if @phase == :paused { resume() } else { resend() }
+  true
 }
 
 action say_no_ending() {
@@ -119,16 +128,16 @@ action say_no_ending() {
   await sleep(8s)
 }
 
-pub fn decline_ending() {
+fn decline_ending() -> Bool {
   catch_up()
-  if not @performance.can_decline() { return }
+  if not @performance.can_decline() { return false }
   @performance.decline_ending()
   resend()
-  keeping.keep_change()
+  true
 }
 
-pub fn play_from_start(take other: Performance) {
-  restore(other.rewound())
+pub fn play_from_start() {
+  restore(@performance.rewound())
 
   // Notes that were due before any sound could reach the ear would be lost.
   resume(after_seconds: Speaker.delay())
@@ -140,16 +149,11 @@ pub fn skip_to_end() {
   restore(skipped)
 }
 
-pub fn clear() {
-  restore(Performance(Round(preferences.last_setup)))
-  @phase = :ready
-}
+pub fn wait_for_first_key() { @phase = :ready }
 
-// Puts another performance on the page, at a standstill. It's the only way to replace a round.
+// Puts another performance on the page, at a standstill.
 pub fn restore(take other: Performance) {
   pause()
-  if other.round != @performance.round { undo.offer(@performance) }
-  if not other.is_her_own { keeping.part_with_round() }
   say_no_ending.stop()
   @phase = if other.is_over() { :finished } else { :paused }
   @performance = other
@@ -200,13 +204,7 @@ task keep_time {
 
 // A key that's let go in another window is never reported, and a hidden tab gets no frames. Either
 // would leave a note droning.
-task mind_the_window {
-  loop {
-    await Window.wait_for(["blur", "visibilitychange"])
-    let_go()
-    if not Window.is_visible() { pause() }
-
-    // The browser may freeze or discard a hidden tab at once.
-    keeping.keep_progress()
-  }
+pub fn look_away() {
+  let_go()
+  if not Window.is_visible() { pause() }
 }

@@ -4,18 +4,11 @@ import ./example
 import ./harmony { steps_due }
 import ./keeping
 import ./keyboard
-import ./performance { Performance }
 import ./pitch { Step }
 import ./recording { SaveSoundButton }
 import ./session
 import ./setup { followers }
 import ./sharing { CopyLinkButton }
-
-fn start_over() {
-  keeping.forget()
-  session.clear()
-  sharing.forget_link()
-}
 
 pub view Transport() {
   <div class="transport">
@@ -77,7 +70,7 @@ view TakeBackButton() {
     class.crowded={session.phase == :finished}
     aria-label="Take back"
     disabled={not session.performance.can_take_back()}
-    on.click={session.take_back()}
+    on.click={keeping.change_round(:take_back)}
     on.mousedown.prevent={}
     on.keydown.enter={if event.repeat { event.prevent_default() }}
   >
@@ -87,22 +80,26 @@ view TakeBackButton() {
 
 view PlayingButtons() {
   if session.performance.can_decline() {
-    <button on.click={session.decline_ending()}>"Keep playing"</button>
+    <button on.click={keeping.change_round(:decline_ending)}>"Keep playing"</button>
   } else if session.phase != :ready {
-    <button class="ghost" on.click={start_over()}>
+    <button class="ghost" on.click={keeping.start_over()}>
       <Icon name={icons.rotate_ccw}/>"Start over"
     </button>
   }
 
   if session.phase == :ready {
-    <button on.click={session.play_from_start(Performance(example.frere_jacques()))}>
+    <button on.click={keeping.play_example(example.frere_jacques())}>
       <Icon name={icons.music}/>"Hear an example"
     </button>
   } else {
     <PauseButton/>
   }
 
-  <button class="primary" disabled={not session.can_finish} on.click={session.finish()}>
+  <button
+    class="primary"
+    disabled={not session.can_finish}
+    on.click={keeping.change_round(:finish)}
+  >
     <Icon name={icons.house}/>"Finish"
   </button>
 }
@@ -120,8 +117,8 @@ view PauseButton() {
 view AfterButtons() {
   <CopyLinkButton/>
   <SaveSoundButton/>
-  <button on.click={session.play_from_start(session.performance)}>
+  <button on.click={session.play_from_start()}>
     <Icon name={icons.play}/>"Listen"
   </button>
-  <button class="primary" on.click={start_over()}>"New round"</button>
+  <button class="primary" on.click={keeping.start_over()}>"New round"</button>
 }
