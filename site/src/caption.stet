@@ -8,7 +8,7 @@ import ./setup { followers }
 
 live round = session.performance.round
 live is_ending_rough = @round.ending is some(ending) and not is_smooth(@round, ending)
-live leftovers = session.performance.leftovers
+live leftovers = session.performance.leftovers.starts
 live beat_now = session.now / ticks_per_beat
 live will_leftovers_clash = will_clash(@round, @leftovers, @beat_now)
 

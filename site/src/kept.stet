@@ -1,9 +1,11 @@
 // Her round, as it's written in the browser's storage. keeping.stet decides when.
 import json { Json }
+import ./leftovers { Leftovers }
 import ./link
 import ./performance { Performance }
 
-// `round` is written as it is in a link, and is empty if there's none.
+// `round` is written as it is in a link, and is empty if there's none. The last two fields are one
+// `Leftovers`, under the names that earlier versions of the page stored.
 pub data Kept {
   round: Text = "",
   now: Size = 0,
@@ -23,8 +25,8 @@ pub fn Kept.of(performance: Performance) -> Kept? {
     round: link.to_text(performance.round),
     now: performance.now,
     is_replay: performance.is_replay,
-    withdrawn_from: performance.withdrawn_from,
-    leftovers: performance.leftovers,
+    withdrawn_from: performance.leftovers.unadopted_from,
+    leftovers: performance.leftovers.starts,
   }
 }
 
@@ -32,8 +34,9 @@ pub fn Kept.performance(self) -> Performance? {
   round = try link.from_text(@round)
 
   // An older version of the page kept no list of leftovers.
-  leftovers = @leftovers else round.starts_from(@withdrawn_from else Int.max_value())
-  Performance.left_at(round, @now, @is_replay, @withdrawn_from, leftovers: leftovers)
+  starts = @leftovers else round.starts_from(@withdrawn_from else Int.max_value())
+  leftovers = Leftovers { starts, unadopted_from: @withdrawn_from }
+  Performance.left_at(round, @now, @is_replay, leftovers)
 }
 
 // Whether two copies have the same setup, notes and ending, however far each had got. Nothing would

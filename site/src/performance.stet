@@ -3,6 +3,7 @@
 import ./beats { just_after }
 import ./canon
 import ./cues { Cue, cues_between, sounding }
+import ./leftovers { Leftovers }
 import ./melody { Press, is_past_of, ticks_per_beat, without }
 import ./pitch { Key, Step }
 import ./round { Round }
@@ -22,12 +23,7 @@ pub type Performance {
   // Whether she has played a key in it or turned an ending down, as she hasn't in a friend's round
   // or the bare example.
   pub readonly is_her_own: Bool = false,
-  // The tick at which a phrase began, if its ending has been withdrawn. The notes from there on
-  // aren't hers, until she plays a key or turns an ending down.
-  pub readonly withdrawn_from: Int? = none,
-  // The starts of the notes that stay from withdrawn phrases. She never chose those, so they're
-  // listed for good, even once she can take them back.
-  pub readonly leftovers: List<Int> = [],
+  pub readonly leftovers: Leftovers = Leftovers {},
   held: Press? = none,
   sent_until: Size = 0,
 }
@@ -50,10 +46,9 @@ pub fn Performance.left_at(
   take round: Round,
   now: Size,
   is_replay: Bool,
-  withdrawn_from: Int?,
-  take leftovers: List<Int> = [],
+  take leftovers: Leftovers,
 ) -> Performance {
-  Performance { round, now, is_replay, is_her_own: true, withdrawn_from, leftovers }
+  Performance { round, now, is_replay, is_her_own: true, leftovers }
 }
 
 pub fn Performance.rewound(self) -> Performance {
@@ -77,7 +72,7 @@ pub fn Performance.press(edit self, key: Key) {
     identical(self, old self)
   }
 
-  claim @leftovers == old @leftovers
+  claim @leftovers.starts == old @leftovers.starts
 
   if @round.ending is not none { return }
 
@@ -86,7 +81,7 @@ pub fn Performance.press(edit self, key: Key) {
   @now += 1
   @held = press
   @is_her_own = true
-  @withdrawn_from = none
+  @leftovers.adopt()
   @round.play(press)
 }
 
@@ -146,19 +141,20 @@ pub fn Performance.decline_ending(edit self) {
     identical(self, old self)
   }
 
-  claim @now == old @now and @round.setup == old @round.setup and @leftovers == old @leftovers
+  claim @now == old @now and @round.setup == old @round.setup
+  claim @leftovers.starts == old @leftovers.starts
 
   if not @can_decline() { return }
   @round.drop_ending()
   @round.cut(@now)
   @is_her_own = true
-  @withdrawn_from = none
+  @leftovers.adopt()
 }
 
 spec fn Performance.is_hers(self, press: Press) -> Bool {
   @is_her_own
     and (@round.ending is not some(ending) or press.start < ending.first_beat * 240)
-    and (@withdrawn_from is not some(start) or press.start < start)
+    and (@leftovers.unadopted_from is not some(start) or press.start < start)
 }
 
 // Returns the position in the melody of the note that Take back would remove.
@@ -173,7 +169,7 @@ fn Performance.note_to_take_back(self) -> Int? {
   }
 
   if not @is_her_own or @is_replay { return none }
-  var hers_until = @withdrawn_from else Int.max_value()
+  var hers_until = @leftovers.unadopted_from else Int.max_value()
   if @round.ending is some(ending) {
     if @now >= ending.last_beat() * ticks_per_beat { return none }
     hers_until = min(hers_until, ending.start())
@@ -222,10 +218,10 @@ pub fn Performance.take_back(edit self) {
   }
 
   // Each note that stays from a withdrawn phrase is listed, and none comes off the list.
-  claim every start in old @leftovers { @leftovers.has(start) }
+  claim every start in old @leftovers.starts { @leftovers.starts.has(start) }
   claim if old @round.ending is some(ending) and @round.ending != ending {
     every press in @presses() {
-      if ending.first_beat * 240 <= press.start < @now { @leftovers.has(press.start) }
+      if ending.first_beat * 240 <= press.start < @now { @leftovers.starts.has(press.start) }
     }
   }
 
@@ -234,9 +230,8 @@ pub fn Performance.take_back(edit self) {
   @held = none
   @round.remove(position)
   if phrase_start is some(start) and @round.ending is none {
-    @withdrawn_from = @withdrawn_from else start
     @round.cut(@now)
-    @leftovers.append(@round.starts_from(start))
+    @leftovers.add(start, @round.starts_from(start))
     _ = @finish()
   }
 }

@@ -4,6 +4,7 @@ import random
 import test_tabs { BrowserTab, css, open_blank_tab, wait }
 import ./ear { SilentSpeaker }
 import ./judge { clashing, spares_the_phrase }
+import ./leftovers { Leftovers }
 import ./link
 import ./melody { Melody, Press }
 import ./performance { Performance }
@@ -52,7 +53,7 @@ fn draw(edit dice: random.Rng, leaves_a_clash: Bool, has_another: Bool) -> Store
     ending = find_ending(round, melody.end()) else continue
     expect round.end_with(ending)
     now = ending.start() + dice.below(ending.phrase.size * 240)
-    var performance = Performance.left_at(round, now, false, none)
+    var performance = Performance.left_at(round, now, false, Leftovers {})
     performance.take_back()
     starts = left_behind(round, performance.round, now)
     if not starts.is_empty()
