@@ -189,60 +189,15 @@ pub fn count_clashing_beats(round: Round, ending: Ending) -> Int {
   clashes(round, 0, ending.close() / ticks_per_beat).sum(clash => clash.to - clash.from)
 }
 
-// Whether no note of the closing phrase is in a clash, in any voice. The page asks this of the
-// round itself, so what it says doesn't depend on the search.
-pub fn is_smooth(round: Round, ending: Ending) -> Bool {
-  require round.ending == ending
-  claim result == every voice: Voice {
-    every note in round.part(voice) {
-      note.start < (ending.first_beat + Int(voice) * round.setup.gap) * 240
-        or every beat: Int { not is_clashing(round, voice, note, beat) }
-    }
-  }
-
-  // No note is due after the close.
-  prove every voice: Voice {
-    every note in round.part(voice) { note.start < note.end <= (ending.last_beat() + 3) * 240 }
-  }
-
-  found = clashes(round, ending.first_beat, ending.close() / ticks_per_beat)
-  prove every voice: Voice {
-    every note in round.part(voice) {
-      every beat: Int {
-        if beat >= ending.first_beat and is_clashing(round, voice, note, beat) {
-          any clash in found { clash.notes.has(Sung { voice, note }) }
-        }
-      }
-    }
-  }
-
-  for clash in found {
-    for sung in clash.notes {
-      delay = round.setup.beats_behind(sung.voice) * ticks_per_beat
-      if sung.note.start >= ending.start() + delay { return false }
-    }
-  }
-
-  prove every clash in found {
-    every sung in clash.notes {
-      sung.note.start < (ending.first_beat + Int(sung.voice) * round.setup.gap) * 240
-    }
-  }
-
-  true
-}
-
-// Whether any voice's copy of a note that's played at one of `starts` is in a clash, on the beat
-// `from` or later.
-pub fn will_clash(round: Round, starts: [Int], from: Int) -> Bool {
+// Whether any voice's copy of a note is in a clash, on the beat `from` or later. `is_meant` picks
+// the notes to ask about, by the tick at which they start in the melody.
+fn has_clash(round: Round, from: Int, is_meant: pure fn(Int) -> Bool) -> Bool {
   claim result == any voice: Voice {
     any note in round.part(voice) {
-      starts.has(note.start - Int(voice) * round.setup.gap * 240)
+      is_meant(note.start - round.setup.beats_behind(voice) * ticks_per_beat)
         and any beat: Int { beat >= from and is_clashing(round, voice, note, beat) }
     }
   }
-
-  if starts.is_empty() { return false }
 
   // No note is due after every voice has fallen silent.
   silence = round.ending?.close()
@@ -264,7 +219,7 @@ pub fn will_clash(round: Round, starts: [Int], from: Int) -> Bool {
 
   for clash in found {
     for sung in clash.notes {
-      if starts.has(sung.note.start - round.setup.beats_behind(sung.voice) * ticks_per_beat) {
+      if is_meant(sung.note.start - round.setup.beats_behind(sung.voice) * ticks_per_beat) {
         prove round.part(sung.voice).has(sung.note)
           and is_clashing(round, sung.voice, sung.note, clash.from)
         return true
@@ -274,9 +229,37 @@ pub fn will_clash(round: Round, starts: [Int], from: Int) -> Bool {
 
   prove every clash in found {
     every sung in clash.notes {
-      not starts.has(sung.note.start - Int(sung.voice) * round.setup.gap * 240)
+      not is_meant(sung.note.start - round.setup.beats_behind(sung.voice) * ticks_per_beat)
     }
   }
 
   false
+}
+
+// Whether no note of the closing phrase is in a clash, in any voice. The page asks this of the
+// round itself, so what it says doesn't depend on the search.
+pub fn is_smooth(round: Round, ending: Ending) -> Bool {
+  require round.ending == ending
+  claim result == every voice: Voice {
+    every note in round.part(voice) {
+      note.start < (ending.first_beat + Int(voice) * round.setup.gap) * 240
+        or every beat: Int { not is_clashing(round, voice, note, beat) }
+    }
+  }
+
+  phrase_start = ending.start()
+  not has_clash(round, ending.first_beat, start => start >= phrase_start)
+}
+
+// Whether any voice's copy of a note that's played at one of `starts` is in a clash, on the beat
+// `from` or later.
+pub fn will_clash(round: Round, starts: [Int], from: Int) -> Bool {
+  claim result == any voice: Voice {
+    any note in round.part(voice) {
+      starts.has(note.start - Int(voice) * round.setup.gap * 240)
+        and any beat: Int { beat >= from and is_clashing(round, voice, note, beat) }
+    }
+  }
+
+  not starts.is_empty() and has_clash(round, from, start => starts.has(start))
 }
