@@ -1,56 +1,52 @@
 // A sentence or two over the score that say what's happening.
 import ./clash { count_clashing_beats, is_smooth, will_clash }
-import ./ending { longest_phrase }
+import ./ending { Ending, longest_phrase }
 import ./keyboard
 import ./melody { ticks_per_beat }
 import ./session
 import ./setup { followers }
 
+// The performance changes with every frame, and these parts of it far less often.
 live round = session.performance.round
-live is_ending_rough = @round.ending is some(ending) and not is_smooth(@round, ending)
-live leftovers = session.performance.leftovers.starts
+live leftovers = session.performance.leftovers
+live is_replay = session.performance.is_replay
 live beat_now = session.now / ticks_per_beat
-live will_leftovers_clash = will_clash(@round, @leftovers, @beat_now)
+live is_ending_smooth = @round.ending is not some(ending) or is_smooth(@round, ending)
 
-live is_offer_rough = @round.ending is not none
-  and not session.performance.is_replay
-  and (@is_ending_rough or @will_leftovers_clash)
+// She's warned of a clash over notes that she didn't choose: a closing phrase's, or leftovers.
+live should_warn =
+  not @is_replay and (not @is_ending_smooth or will_clash(@round, @leftovers.starts, @beat_now))
 
-// What's said of an ending covers these clashes too.
-live sentence = if @will_leftovers_clash and @round.ending is none {
-  "{describe()} A withdrawn ending has left some notes behind, and the birds will clash over them."
-} else {
-  describe()
-}
+live sentence = @round.ending.map(ending => describe_ending(ending)) else describe_open_round()
 
-fn describe() -> Text {
-  if session.found_no_ending {
-    return "No ending of {longest_phrase} beats or fewer brings everyone home from here. Play on for a while with do, mi and sol, on the beat, or bring the voices closer, and try again."
-  }
-
-  match session.phase {
-    :ready => "Play any key to begin. The birds will follow you like this."
-    :paused if @is_offer_rough => "Paused. In this ending, the birds will clash on the way."
-    :paused => "Paused."
-    :playing | :finished => describe_ending() else describe_playing()
-  }
-}
-
-fn describe_ending() -> Text? {
-  ending = try session.ending
+fn describe_ending(ending: Ending) -> Text {
   beat = ending.last_beat() + 1
-  if session.phase == :finished {
-    count = count_clashing_beats(@round, ending)
-    clashes = if count == 0 { "no clash" } else { "a clash on {count.with_noun("beat", "beats")}" }
-    return "Everyone came home together on beat {beat}. The round has {clashes}."
+  match session.phase {
+    :finished => "Everyone came home together on beat {beat}. The round has {clashes_in(ending)}."
+    :paused if @should_warn => "Paused. In this ending, the birds will clash on the way."
+    :paused => "Paused."
+    _ if @is_replay => "Here's the whole round."
+    _ if @should_warn =>
+      "Here's an ending, but the birds will clash on the way. Everyone gets home on beat {beat}."
+    else => "Here's an ending, played for you. Everyone reaches the home chord on beat {beat}."
+  }
+}
+
+fn clashes_in(ending: Ending) -> Text {
+  count = count_clashing_beats(@round, ending)
+  if count == 0 { "no clash" } else { "a clash on {count.with_noun("beat", "beats")}" }
+}
+
+fn describe_open_round() -> Text {
+  news = match session.phase {
+    _ if session.found_no_ending => "No ending of {longest_phrase} beats or fewer brings everyone home from here. Play on for a while with do, mi and sol, on the beat, or bring the voices closer, and try again."
+    :ready => "Play any key to begin. The birds will follow you like this."
+    :paused => "Paused."
+    else => describe_playing()
   }
 
-  if session.performance.is_replay { return "Here's the whole round." }
-  if @is_offer_rough {
-    return "Here's an ending, but the birds will clash on the way. Everyone gets home on beat {beat}."
-  }
-
-  "Here's an ending, played for you. Everyone reaches the home chord on beat {beat}."
+  if not @should_warn { return news }
+  "{news} A withdrawn ending has left some notes behind, and the birds will clash over them."
 }
 
 fn describe_playing() -> Text {
