@@ -1,23 +1,21 @@
 // A sentence or two over the score that say what's happening.
 import ./clash { count_clashing_beats, is_smooth, will_clash }
 import ./ending { Ending, longest_phrase }
-import ./keyboard
 import ./melody { ticks_per_beat }
 import ./session
 import ./setup { followers }
 
 // The performance changes with every frame, and these parts of it far less often.
-live round = session.performance.round
 live leftovers = session.performance.leftovers
 live is_replay = session.performance.is_replay
 live beat_now = session.now / ticks_per_beat
-live is_ending_smooth = @round.ending is not some(ending) or is_smooth(@round, ending)
+live is_ending_smooth = session.ending is not some(ending) or is_smooth(session.round, ending)
 
 // She's warned of a clash over notes that she didn't choose: a closing phrase's, or leftovers.
-live should_warn =
-  not @is_replay and (not @is_ending_smooth or will_clash(@round, @leftovers.starts, @beat_now))
+live should_warn = not @is_replay
+  and (not @is_ending_smooth or will_clash(session.round, @leftovers.starts, @beat_now))
 
-live sentence = @round.ending.map(ending => describe_ending(ending)) else describe_open_round()
+live sentence = session.ending.map(ending => describe_ending(ending)) else describe_open_round()
 
 fn describe_ending(ending: Ending) -> Text {
   beat = ending.last_beat() + 1
@@ -33,7 +31,7 @@ fn describe_ending(ending: Ending) -> Text {
 }
 
 fn clashes_in(ending: Ending) -> Text {
-  count = count_clashing_beats(@round, ending)
+  count = count_clashing_beats(session.round, ending)
   if count == 0 { "no clash" } else { "a clash on {count.with_noun("beat", "beats")}" }
 }
 
@@ -54,7 +52,7 @@ fn describe_playing() -> Text {
     return "This is Frère Jacques. Play any key to take over, or turn a bird upside down."
   }
 
-  if keyboard.should_rest {
+  if session.should_rest {
     return "Every key would clash, so rest on beat {session.advised_beat + 1}."
   }
 

@@ -1,12 +1,11 @@
 // The keys, colored and warned for one beat, and the three ways to play them.
 import browser
 import icons { Icon }
-import ./harmony { Color, key_color }
 import ./keeping
 import ./pitch { Key, highest_key, lowest_key }
 import ./session
 import ./speaker { Speaker }
-import ./warning { Warning, key_warning }
+import ./warning { Warning }
 
 // A trackpad's tap takes no time, and a note that short would stop before it could be heard.
 const shortest_note = 60ms
@@ -20,15 +19,6 @@ data Letter { code: Text, label: Text }
 const home_row: List<Letter> = "A S D F G H J K L".words()
     .map(label => Letter { code: "Key{label}", label })
   + [Letter { code: "Semicolon", label: ";" }, Letter { code: "Quote", label: "'" }]
-
-live melody = session.performance.round.melody
-live beat = session.advised_beat
-
-// What a key shows for that beat.
-data Advice { color: Color? = none, warning: Warning? = none }
-
-live advice = List.filled_by(home_row.size, place => advice_for(lowest_key + place))
-pub live should_rest = @advice.all(it => it.color == :harsh or it.warning is not none)
 
 var pressed_at = Clock.monotonic()
 
@@ -99,22 +89,14 @@ pub view Keyboard() {
   </div>
 }
 
-fn advice_for(key: Key) -> Advice {
-  // The page plays an ending itself, so the keys then have no advice to give.
-  if session.ending is not none { return Advice {} }
-  color = key_color(session.setup, @melody, key, @beat)
-  if color == :harsh { return Advice { color } }
-  Advice { color, warning: key_warning(session.setup, @melody, key, @beat) }
-}
-
 fn spoken(warning: Warning) -> Text {
   delay = warning.in_beats.with_noun("beat", "beats")
   "{warning.ahead.label} and {warning.behind.label} clash in {delay}"
 }
 
 view KeyButton(note: Key) {
-  live color = @advice[note - lowest_key].color
-  live warning = @advice[note - lowest_key].warning
+  live color = session.key_advice[note - lowest_key].color
+  live warning = session.key_advice[note - lowest_key].warning
 
   // A finger wakes the speaker only as it lifts, so a note that began sooner would never be heard.
   var is_waiting_for_lift = false

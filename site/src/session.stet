@@ -1,5 +1,6 @@
 // The round that's on the page, and the clock that moves it along. The page changes or replaces
 // that round by way of keeping.stet, so that none is lost.
+import ./advice
 import ./beats { beat_of, coming_beat }
 import ./melody { ticks_per_beat }
 import ./performance { Performance, Sound }
@@ -17,6 +18,7 @@ pub var performance = Performance(Round(preferences.last_setup))
 // When tick 0 would have been, had the round always run at its present tempo with no pauses.
 var origin = 0.0
 
+pub live round = @performance.round
 pub live setup = @performance.round.setup
 pub live now = @performance.now
 pub live ending = @performance.round.ending
@@ -26,6 +28,8 @@ pub live found_no_ending = say_no_ending.running
 // The beat that the keys advise on. While the round runs, she needs time to read them. While it's
 // paused, it's the beat that a key would count on.
 pub live advised_beat = if @phase == :paused { beat_of(@now) } else { coming_beat(@now) }
+pub live key_advice = advice.for_each_key(@round, @advised_beat)
+pub live should_rest = advice.should_rest(@key_advice)
 
 // All that she can do to a round itself. Pausing and listening only move her through it.
 pub type Change = press(Key) | take_back | arrange(Choice) | finish | decline_ending

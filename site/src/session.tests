@@ -1,10 +1,20 @@
 import random
 import test_tabs { BrowserTab, css, wait }
-import ./ear { SilentSpeaker, pitch_at }
-import ./player { caption, choose, open_page, play, varied_setup }
+import ./ear { SilentSpeaker, heard, pitch_at }
+import ./player { beat, caption, choose, open_page, play, varied_setup }
 import ./setup { Setup, Voice }
 
 with test_tabs, Speaker = SilentSpeaker {}
+
+test "each follower sings what was played, four beats after the one before" {
+  tab = open_page()
+  play(tab, "f h")
+  wait(beat * 16)
+  expect heard(:player) == ["60 at 0.00", "stop at 0.50", "64 at 0.75", "stop at 1.25"]
+  expect heard(:jay) == ["60 at 3.00", "stop at 3.50", "64 at 3.75", "stop at 4.25"]
+  expect heard(:martin) == ["48 at 6.00", "stop at 6.50", "52 at 6.75", "stop at 7.25"]
+  expect heard(:finch) == ["72 at 9.00", "stop at 9.50", "76 at 9.75", "stop at 10.25"]
+}
 
 // Uses the page half a beat at a time, and keeps its own account of the round. tape.tests is finer,
 // but it has to imitate the session, and this has the real one.
@@ -34,9 +44,9 @@ fn Listener.strike(edit self, key: Key) {
 fn Listener.finish(edit self) {
   @tab.click("Finish")
   if caption(@tab).starts_with("No ending") { return }
-  beat = caption(@tab).cut_last(' ').1?.strip_suffix(".")?.to_int()
+  last_beat = caption(@tab).cut_last(' ').1?.strip_suffix(".")?.to_int()
     else panic("the caption names the last beat")
-  @last_half = 2 * (beat - 1)
+  @last_half = 2 * (last_beat - 1)
   @is_paused = false
   @let_go()
 }

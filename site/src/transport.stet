@@ -3,7 +3,6 @@ import icons { Icon }
 import ./example
 import ./harmony { steps_due }
 import ./keeping
-import ./keyboard
 import ./pitch { Step }
 import ./recording { SaveSoundButton }
 import ./session
@@ -51,7 +50,7 @@ view NotesDue() {
   live beat = session.advised_beat
 
   // The caption says this too, but only when it has nothing else to say.
-  if keyboard.should_rest {
+  if session.should_rest {
     <strong class="count rest">"Rest on beat {@beat + 1}"</strong>
   } else {
     <span class="muted count">"Due on beat {@beat + 1}"</span>
