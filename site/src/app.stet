@@ -3,8 +3,8 @@ import widgets/toasts
 import ./browser_speaker { BrowserSpeaker }
 import ./caption { Caption }
 import ./choices { Choices }
-import ./commands
 import ./help { Help }
+import ./input
 import ./keyboard { Keyboard }
 import ./score { Score }
 import ./speaker { Speaker }
@@ -17,11 +17,8 @@ view Page() {
     id="page"
     class="dark"
     tabindex="-1"
-    on.keydown={
-      keyboard.key_down(event)
-      commands.key_down(event)
-    }
-    on.keyup={keyboard.key_up(event)}
+    on.keydown={input.key_down_on_page(event)}
+    on.keyup={input.key_up_on_page(event)}
   >
     <header>
       <hgroup>

@@ -1,8 +1,7 @@
 // The controls for the setup. They work while the round is going, until it has an ending.
 import ./bird { Bird }
-import ./commands
+import ./input
 import ./keeping
-import ./keyboard
 import ./pitch { Scale }
 import ./preferences
 import ./session
@@ -12,29 +11,13 @@ live chosen = session.setup
 
 fn arrange(choice: Choice) { keeping.change_round(:arrange(choice)) }
 
-// A browser doesn't say that a menu has opened, so this goes by the keys that open one.
-fn key_down_on_menu(event: KeyEvent) {
-  if event.key is " " | "Enter" | "F4" { keyboard.end_typed_note() }
-  if event.key is "ArrowUp" | "ArrowDown" { see_if_menu_opens() }
-}
-
-// An arrow opens a menu with Alt, or by itself on a Mac. Otherwise it just changes the choice.
-action see_if_menu_opens() {
-  restart if running
-
-  await sleep(1ms)
-
-  // Inside `:is`, a browser that has no `:open` just finds nothing.
-  if not Window.find(":is(select:open)", "id").is_empty() { keyboard.end_typed_note() }
-}
-
 pub view Choices() {
   <fieldset
     class="choices"
     aria-label="Setup"
     disabled={session.ending is not none}
-    on.pointerdown={commands.point_at_setup()}
-    on.keydown={commands.key_down_in_setup(event)}
+    on.pointerdown={input.point_at_setup()}
+    on.keydown={input.key_down_on(:any_control, event)}
   >
     <Pace/>
     for voice in followers { <Follower voice={voice}/> }
@@ -51,7 +34,7 @@ view Pace() {
       max={fastest_tempo}
       value={@chosen.tempo}
       on.input={arrange(:tempo(value))}
-      on.keydown={commands.give_up_space_and_enter(event)}
+      on.keydown={input.key_down_on(:slider, event)}
     />
     <span class="amount">"{@chosen.tempo} a minute"</span>
 
@@ -63,20 +46,14 @@ view Pace() {
       max={widest_gap}
       value={@chosen.gap}
       on.input={arrange(:gap(value))}
-      on.keydown={commands.give_up_space_and_enter(event)}
+      on.keydown={input.key_down_on(:slider, event)}
     />
     <span class="amount">"{@chosen.gap.with_noun("beat", "beats")} apart"</span>
 
     <label for="scale">"Scale"</label>
-    <select
-      id="scale"
-      value={@chosen.scale}
-      on.change={arrange(:scale(value))}
-      on.pointerdown={keyboard.end_typed_note()}
-      on.keydown={key_down_on_menu(event)}
-    >
+    <Menu id="scale" value={@chosen.scale} on.change={arrange(:scale(value))}>
       for scale in Scale.all { <option value={scale.name}>{scale.label}</option> }
-    </select>
+    </Menu>
     <label>
       <input
         type="checkbox"
@@ -97,15 +74,13 @@ view Follower(voice: Voice) {
       <h2>{voice.label}</h2>
       <span class="amount">"{@chosen.beats_behind(voice).with_noun("beat", "beats")} behind"</span>
     </div>
-    <select
+    <Menu
       aria-label="{voice.label}'s pitch"
       value={@transform.shift}
       on.change={arrange(:shift(voice, value))}
-      on.pointerdown={keyboard.end_typed_note()}
-      on.keydown={key_down_on_menu(event)}
     >
       for shift in Shift.all { <option value={shift.name}>{shift.label}</option> }
-    </select>
+    </Menu>
     <label>
       <input
         type="checkbox"
@@ -116,4 +91,14 @@ view Follower(voice: Voice) {
       "Upside down"
     </label>
   </div>
+}
+
+view Menu(children: view(), ...select) {
+  <select
+    ...
+    on.pointerdown={input.make_way_for_menu()}
+    on.keydown={input.key_down_on(:menu, event)}
+  >
+    children()
+  </select>
 }

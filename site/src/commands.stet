@@ -1,4 +1,5 @@
-// The shortcuts, which let the player keep her hands on the keys.
+// The shortcuts, which let the player keep her hands on the keys. input.stet decides which presses
+// reach them.
 import widgets/shortcuts { Command, Listener }
 import ./keeping
 import ./session
@@ -14,31 +15,7 @@ pub const list: List<Command<Shortcut>> = [
 
 var listener = Listener()
 
-// Whether she has used a pointer on the setup since she last pressed Tab.
-var is_pointing = false
-
-pub fn point_at_setup() { @is_pointing = true }
-
-pub fn key_down(event: KeyEvent) {
-  if event.key == "Tab" { @is_pointing = false }
-
-  // Space and Enter belong to a control that has the focus, unless it has given them up.
-  if event.target_is_self or event.key is "Escape" | "Backspace" { run(event) }
-}
-
-// A control that was clicked still has the focus, but she didn't put it there to use it by key.
-pub fn key_down_in_setup(event: KeyEvent) {
-  if @is_pointing { give_up_space_and_enter(event) }
-}
-
-pub fn give_up_space_and_enter(event: KeyEvent) {
-  if event.key is not " " | "Enter" { return }
-  event.prevent_default()
-  event.stop_propagation()
-  run(event)
-}
-
-fn run(event: KeyEvent) {
+pub fn run(event: KeyEvent) {
   if event.repeat { return }
 
   // A menu counts as a text field, which would keep Backspace, but nothing is typed on this page.

@@ -1,87 +1,10 @@
-// The keys, colored and warned for one beat, and the three ways to play them.
-import browser
+// The keys, colored and warned for one beat, and how a pointer plays them.
 import icons { Icon }
-import ./keeping
+import ./input { home_row, lift, strike, strike_briefly, tap }
 import ./pitch { Key, highest_key, lowest_key }
 import ./session
 import ./speaker { Speaker }
 import ./warning { Warning }
-
-// A trackpad's tap takes no time, and a note that short would stop before it could be heard.
-const shortest_note = 60ms
-
-const tapped_note = 300ms
-
-// The computer's home row, from the lowest key to the highest. A key is found by its `code`, which
-// is its position, so that the row is in order on any layout.
-data Letter { code: Text, label: Text }
-
-const home_row: List<Letter> = "A S D F G H J K L".words()
-    .map(label => Letter { code: "Key{label}", label })
-  + [Letter { code: "Semicolon", label: ";" }, Letter { code: "Quote", label: "'" }]
-
-var pressed_at = Clock.monotonic()
-
-// Whether the latest note was played on the computer's keyboard.
-var is_typed = false
-
-fn key_for(event: KeyEvent) -> Key? {
-  Key.of(lowest_key + try home_row.find_where(letter => letter.code == event.code))
-}
-
-fn press(key: Key) {
-  release_after.stop()
-  keeping.change_round(:press(key))
-  @pressed_at = Clock.monotonic()
-  @is_typed = false
-}
-
-// Ends the note once it has lasted `length`, which may be at once.
-action release_after(key: Key, length: Duration) {
-  restart if running
-
-  remaining = length - (Clock.monotonic() - @pressed_at)
-  if remaining > 0s { await sleep(remaining) }
-  keeping.release(key)
-}
-
-// A key that another has taken over from mustn't displace that one's release.
-fn lift(key: Key) {
-  if session.performance.held_key() == key { release_after(key, shortest_note) }
-}
-
-// Playing takes the focus off the last control that was used, which frees Space and Enter.
-fn strike(key: Key) {
-  press(key)
-  Window.focus("page")
-}
-
-pub fn key_down(event: KeyEvent) {
-  if event.ctrl or event.alt or event.meta { return }
-  key = key_for(event) else return
-  event.prevent_default()
-  if event.repeat { return }
-  strike(key)
-  @is_typed = true
-}
-
-pub fn key_up(event: KeyEvent) {
-  if key_for(event) is some(key) { lift(key) }
-}
-
-// An open menu takes the computer's keys, so the page would never hear this one's release.
-pub fn end_typed_note() {
-  if @is_typed and session.performance.held_key() is some(key) { lift(key) }
-}
-
-// The browser has a menu too.
-task mind_right_clicks { document.on_contextmenu(_ => end_typed_note()) }
-
-// A screen reader or the Enter key clicks a button without holding it down.
-fn tap(key: Key) {
-  press(key)
-  release_after(key, tapped_note)
-}
 
 pub view Keyboard() {
   <div class="keyboard" role="group" aria-label="Keys">
@@ -109,8 +32,7 @@ view KeyButton(note: Key) {
   fn pointer_up() {
     if @is_waiting_for_lift {
       @is_waiting_for_lift = false
-      strike(note)
-      release_after(note, tapped_note)
+      strike_briefly(note)
     } else {
       lift(note)
     }

@@ -1,6 +1,6 @@
-import test_tabs { BrowserTab, css, in_row, role }
+import test_tabs { BrowserTab, css, in_row, role, wait }
 import ./ear { SilentSpeaker, heard, pitches }
-import ./player { caption, open_page, play }
+import ./player { beat, caption, open_page, play }
 import ./speaker { Speaker }
 
 with test_tabs, Speaker = SilentSpeaker {}
@@ -138,4 +138,54 @@ test "Enter and Space are shortcuts on every setup control, but for a switch or 
 
   tab.press("enter")
   expect tab.is_disabled("Finish") == is_shortcut
+}
+
+test "a note doesn't stick if she lets go of its key while a menu is open" {
+  set_time_limit(120s)
+  tab = open_page()
+  tab.key_down("h")
+  wait(beat / 2)
+  tab.click(each("Scale", "Jay's pitch"))
+  wait(beat / 2)
+  tab.key_up("h")
+  tab.press("escape")
+  wait(6s)
+  expect tab.count(css(".down")) == 0 and heard(:player) == ["64 at 0.00", "stop at 0.38"]
+  expect heard(:jay) == ["64 at 3.00", "stop at 3.38"]
+}
+
+test "however a menu is opened, it ends the note that's held on the computer's keyboard" {
+  set_time_limit(180s)
+  menu = each("Scale", "Jay's pitch", "Martin's pitch", "Finch's pitch")
+  tab = open_page()
+  expect tab.count(css("select")) == 4
+  tab.key_down("h")
+  wait(300ms)
+  match each("click", "tap", "right click", "space", "enter", "f4", "alt+down") {
+    "click" => tab.click(menu)
+    "tap" => tab.tap(menu)
+    "right click" => tab.right_click(css("h1"))
+    key => tab.press_in(menu, key)
+  }
+
+  wait(1s)
+  expect heard(:player) == ["64 at 0.00", "stop at 0.30"]
+}
+
+test "a note goes on if no menu opens, or if it's a finger that holds it" {
+  set_time_limit(120s)
+  tab = open_page()
+  way = each("by finger", "label", "right click on a key", "tab", "right")
+  tab.key_down("h")
+  if way == "by finger" { tab.finger_down("mi", 10.0, 10.0) }
+  wait(300ms)
+  match way {
+    "by finger" => tab.click("Scale")
+    "label" => tab.click(css("label[for=scale]"))
+    "right click on a key" => tab.right_click("do")
+    key => tab.press_in("Scale", key)
+  }
+
+  wait(1s)
+  expect tab.count(css(".down")) == 1
 }
