@@ -1,6 +1,6 @@
 import test_tabs { css, in_row, wait }
 import ./ear { SilentSpeaker, heard, pitches }
-import ./player { caption, open_page, play }
+import ./player { caption, count_all_notes, notes_drawn, open_page, play }
 import ./speaker { Speaker }
 
 with test_tabs, Speaker = SilentSpeaker {}
@@ -30,9 +30,9 @@ test "the example doesn't replace the player's own setup" {
 test "the preview follows the setup, and is no part of the round" {
   tab = open_page()
   tab.type("Voices enter", "3")
-  expect tab.attribute(css(".finch .note:first-of-type"), "x1") == "2160"
+  expect notes_drawn(tab, :finch)[0].start == 2160
   play(tab, "k")
-  expect tab.count(css(".note")) == 4
+  expect count_all_notes(tab) == 4
 }
 
 test "turning a bird upside down in the example leaves the rest of the player's setup alone" {

@@ -1,6 +1,6 @@
 import test_tabs { BrowserTab, css, in_row, role, wait }
 import ./ear { SilentSpeaker, heard, pitches }
-import ./player { beat, caption, open_page, play }
+import ./player { beat, caption, count_notes, open_page, play }
 import ./speaker { Speaker }
 
 with test_tabs, Speaker = SilentSpeaker {}
@@ -41,14 +41,14 @@ test "the help pauses the round, and keeps the keys quiet while it's open" {
   tab.press("backspace")
   tab.click("Close")
   expect caption(tab) == "Paused." and pitches(:player) == [60]
-  expect tab.count(css(".player .note")) == 1
+  expect count_notes(tab) == 1
 }
 
 test "Backspace works whichever control has the focus" {
   tab = open_page()
   play(tab, "f g")
   tab.press_in(each("Scale", "Tempo", "Metronome", "Pause", "Take back", "do"), "backspace")
-  expect tab.count(css(".player .note")) == 1
+  expect count_notes(tab) == 1
 }
 
 test "neither Space after a click on Take back, nor holding Enter on it, takes a second note" {
@@ -56,12 +56,12 @@ test "neither Space after a click on Take back, nor holding Enter on it, takes a
   play(tab, "f g h")
   tab.click("Take back")
   tab.press("space")
-  expect caption(tab) == "Paused." and tab.count(css(".player .note")) == 2
+  expect caption(tab) == "Paused." and count_notes(tab) == 2
   tab.focus("Take back")
   tab.key_down("enter")
   tab.key_repeat("enter")
   tab.key_up("enter")
-  expect tab.count(css(".player .note")) == 1
+  expect count_notes(tab) == 1
 
   // The button is disabled while it has the focus, and the keys still play.
   tab.press("enter")

@@ -1,6 +1,10 @@
 import test_tabs { BrowserTab, css, open_blank_tab, wait }
 import ./ear { SilentSpeaker, pitches }
-import ./player { beat, caption, close, friends_link, offers, open_page, play, take_newest_offer }
+import ./player {
+  Line, beat, caption, close, count_notes, friends_link, notes_drawn, offers, open_page, play,
+  take_newest_offer,
+}
+import ./setup { Voice }
 import ./speaker { Speaker }
 
 with test_tabs
@@ -10,7 +14,7 @@ test "a round outlasts a reload" {
   tab = open_page()
   play(tab, "f g h")
   tab.reload()
-  expect caption(tab) == "Paused." and tab.count(css(".player .note")) == 3
+  expect caption(tab) == "Paused." and count_notes(tab) == 3
 }
 
 test "a link that's opened over a round can be undone" with Speaker = SilentSpeaker {} {
@@ -18,7 +22,7 @@ test "a link that's opened over a round can be undone" with Speaker = SilentSpea
   play(tab, "f g h")
   tab.visit(friends_link)
   tab.click("Undo")
-  expect caption(tab) == "Paused." and tab.count(css(".player .note")) == 3
+  expect caption(tab) == "Paused." and count_notes(tab) == 3
   expect tab.address() == "/"
 }
 
@@ -29,9 +33,9 @@ test "Start over can be undone after a stray key, and so can the Undo"
   tab.click("Start over")
   play(tab, "k")
   tab.click("Undo")
-  expect tab.count(css(".player .note")) == 3
+  expect count_notes(tab) == 3
   tab.click("Undo")
-  expect tab.count(css(".player .note")) == 1
+  expect count_notes(tab) == 1
 }
 
 type Stage = holding_a_key | paused | offered_an_ending | finished | listening
@@ -52,16 +56,12 @@ fn play_until(tab: BrowserTab, stage: Stage) {
 }
 
 // Returns every voice's notes as they're drawn, the present moment, and what can be done next.
-fn round_shown(tab: BrowserTab) -> List<Text> {
-  var shown = tab.texts(css(".phrase, .amount, .buttons button:not(.pause)"))
-  for voice in ["player", "jay", "martin", "finch"] {
-    for number in 1..=tab.count(css(".{voice} .note")) {
-      note = css(".{voice} .note:nth-of-type({number})")
-      for name in ["x1", "x2", "y1"] { shown.push(tab.attribute(note, name) else "") }
-    }
-  }
-
-  shown + [tab.attribute(css(".notes"), "viewBox") else ""]
+fn round_shown(tab: BrowserTab) -> (List<List<Line>>, Text?, List<Text>) {
+  (
+    Voice.all.map(voice => notes_drawn(tab, voice)),
+    tab.attribute(css(".notes"), "viewBox"),
+    tab.texts(css(".phrase, .amount, .buttons button:not(.pause)")),
+  )
 }
 
 type Mishap =
@@ -157,7 +157,7 @@ test "a new tab gets the round that was played last, even if its tab gave no war
   wait(5s)
   older.show()
   older.click("Start over")
-  expect open_page().count(css(".player .note")) == 3
+  expect count_notes(open_page()) == 3
 }
 
 test "if the browser can't keep the round, the page says so once, and plays on"
@@ -172,8 +172,6 @@ test "if the browser can't keep the round, the page says so once, and plays on"
   expect not tab.is_visible("Your changes couldn't be saved on this device.")
   expect pitches(:finch) == [72]
 }
-
-fn notes(tab: BrowserTab) -> Int { tab.count(css(".player .note")) }
 
 test "a round that this tab never showed is offered back when a new one takes its place"
     with Speaker = SilentSpeaker {} {
@@ -194,7 +192,7 @@ test "a round that this tab never showed is offered back when a new one takes it
   } else {
     tab.click("Pause")
     wait(10s)
-    expect offers(tab).is_empty() and notes(open_page()) == 1
+    expect offers(tab).is_empty() and count_notes(open_page()) == 1
   }
 }
 
@@ -224,7 +222,7 @@ test "listening to an older round leaves the newer one kept" with Speaker = Sile
   older.click("Listen")
   wait(beat)
   close(older)
-  expect notes(open_page()) == 4
+  expect count_notes(open_page()) == 4
 }
 
 // A frozen tab runs no timers, and isn't told what's stored. So the other tab is in a browser of
@@ -264,7 +262,7 @@ test "a tab that was frozen in mid-round leaves the newer one kept, or offers it
   }
 
   close(tab)
-  expect notes(open_page()) == 5
+  expect count_notes(open_page()) == 5
 }
 
 // A tab that's left open has had no more warning than one that crashed.
@@ -276,7 +274,7 @@ test "a round that Undo brings back is kept at once" with Speaker = SilentSpeake
   tab.click("Start over")
   tab.click("Undo")
   wait(500ms)
-  expect caption(open_page()) == "Paused." and notes(open_page()) == 3
+  expect caption(open_page()) == "Paused." and count_notes(open_page()) == 3
 }
 
 test "a broken link leaves her round on the page, and both have a notice"
@@ -285,6 +283,6 @@ test "a broken link leaves her round on the page, and both have a notice"
   play(first, "f g h")
   close(first)
   tab = open_page(address: friends_link[..30])
-  expect notes(tab) == 3
+  expect count_notes(tab) == 3
   expect tab.texts(css(".toast")).map(text => text.contains("couldn't be read")) == [false, true]
 }

@@ -2,7 +2,7 @@
 import random
 import test_tabs { BoundingBox, BrowserTab, css, open_blank_tab, wait }
 import ./ear { SilentSpeaker, pitches }
-import ./player { beat, caption, close, friends_link, offers, open_page, play }
+import ./player { beat, caption, close, count_notes, friends_link, offers, open_page, play }
 import ./speaker { Speaker }
 
 with test_tabs, Speaker = SilentSpeaker {}
@@ -33,8 +33,6 @@ fn open_on(screen: Screen, address: Str = "/") -> BrowserTab {
 }
 
 fn keys_box(tab: BrowserTab) -> BoundingBox { tab.bounding_box(css(".keyboard")) }
-
-fn notes(tab: BrowserTab) -> Int { tab.count(css(".player .note")) }
 
 fn is_at_top(tab: BrowserTab) -> Bool { tab.bounding_box(css("main")).y == 0.0 }
 
@@ -93,14 +91,14 @@ test "she can begin a round on a phone while her earlier one is offered back, an
     wait(beat - 100ms)
   }
 
-  expect pitches(:player) == [60, 62, 64, 60, 64, 67] and notes(tab) == 3
+  expect pitches(:player) == [60, 62, 64, 60, 64, 67] and count_notes(tab) == 3
   expect tab.is_visible("Pause")
   expect offers(tab)
     == ["Your earlier round of 3 notes is replaced.", "A round of 4 notes is cleared."]
   expect_clear_controls(tab)
 
   tab.tap(undo_at(1))
-  expect caption(tab) == "Paused." and notes(tab) == 3
+  expect caption(tab) == "Paused." and count_notes(tab) == 3
   expect offers(tab) == ["A round of 3 notes is cleared.", "A round of 4 notes is cleared."]
   expect_clear_controls(tab)
   expect keys_box(tab) == keys
@@ -205,9 +203,9 @@ fn many_screens(is_touch: Bool) -> List<Screen> {
 fn expect_keys_to_play(tab: BrowserTab, screen: Screen) {
   for (name, depth) in [("low sol", 0.0), ("mi", 0.5), ("high do", 1.0)] {
     if tab.bounding_box(name).y + 4.0 > F64(screen.height) { continue }
-    before = notes(tab)
+    before = count_notes(tab)
     touch_key(tab, screen, name, depth)
-    expect notes(tab) == before + 1
+    expect count_notes(tab) == before + 1
   }
 }
 
@@ -284,7 +282,7 @@ test "a finger can scroll to the oldest of many Undos in its last second, even o
 
   expect is_within(tab.bounding_box(undo_at(9)), list) and is_at_top(tab)
   tab.tap(undo_at(9))
-  expect notes(tab) == 3
+  expect count_notes(tab) == 3
 }
 
 test "offers that are left alone go after ten seconds, and the keys stay put" {

@@ -1,7 +1,7 @@
 // What the page tests do and see.
 import test_tabs { BrowserTab, css, in_row, open_tab, wait }
 import ./pitch { Scale }
-import ./setup { Setup, Shift, Transform, followers }
+import ./setup { Setup, Shift, Transform, Voice, followers }
 
 // A beat, at the tempo that the page starts with.
 pub const beat = 750ms
@@ -72,6 +72,29 @@ pub fn warnings(tab: BrowserTab) -> List<Text> {
 
   found
 }
+
+// A note or its ring on the score, from the tick `start` to `end`, and `y` percent of the way down.
+pub data Line { start: Int, end: Int, y: F64 }
+
+pub fn line_at(tab: BrowserTab, selector: Str) -> Line {
+  line = css(selector)
+  [start, end] = ["x1", "x2"].filter_map(name => tab.attribute(line, name)?.to_int())
+    else panic("a line has its ends")
+  Line { start, end, y: tab.attribute(line, "y1")?.to_float() else panic("a line has its height") }
+}
+
+// These three see only the notes that are in view on the score.
+pub fn notes_drawn(tab: BrowserTab, voice: Voice) -> List<Line> {
+  List.filled_by(count_notes(tab, voice: voice), i => {
+    line_at(tab, ".part.{voice.name} .note:nth-of-type({i + 1})")
+  })
+}
+
+pub fn count_notes(tab: BrowserTab, voice: Voice = :player) -> Int {
+  tab.count(css(".part.{voice.name} .note"))
+}
+
+pub fn count_all_notes(tab: BrowserTab) -> Int { tab.count(css(".note")) }
 
 // Returns the beats that the score marks, counting from 1.
 pub fn marked_beats(tab: BrowserTab) -> List<Int> {

@@ -1,38 +1,35 @@
 import test_tabs { BrowserTab, css, wait }
-import ./player { beat, marked_beats, open_page, play }
+import ./player { Line, beat, count_all_notes, line_at, marked_beats, notes_drawn, open_page, play }
 
 // These use the real speaker, so they also show that Web Audio accepts what it's sent.
 with test_tabs
 
-// Reads a note back off the drawing, whose 24 steps run from 14 at the top to -10 at the bottom.
-fn drawn(tab: BrowserTab, voice: Voice, number: Int) -> Text {
-  line_at(tab, ".part.{voice.name} .note:nth-of-type({number})")
+// Gives a line's step and ticks. The 24 steps run from 14 at the top to -10 at the bottom.
+fn in_words(line: Line) -> Text {
+  "{(14.0 - line.y * 0.24).round().to_int() else 99} from {line.start} to {line.end}"
 }
 
 // Returns the notes that a mark rings, each after its voice.
 fn ringed(tab: BrowserTab, number: Int) -> List<Text> {
   Voice.all.filter_map(voice => {
     ring = ".clash:nth-of-type({number}) .{voice.name} .ring"
-    if tab.count(css(ring)) == 0 { none } else { some("{voice.name} {line_at(tab, ring)}") }
+    if tab.count(css(ring)) == 0 {
+      none
+    } else {
+      some("{voice.name} {in_words(line_at(tab, ring))}")
+    }
   })
-}
-
-fn line_at(tab: BrowserTab, selector: Str) -> Text {
-  note = css(selector)
-  [start, end, y] = ["x1", "x2", "y1"].filter_map(name => tab.attribute(note, name)?.to_float())
-    else panic("a note has its coordinates")
-  "{(14.0 - y * 0.24).round().to_int() else 99} from {start.to_fixed(0)} to {end.to_fixed(0)}"
 }
 
 test "the score shows each voice's notes at their pitch and time" {
   tab = open_page()
   play(tab, "f k")
-  expect tab.count(css(".note")) == 8
-  expect drawn(tab, :player, 1) == "0 from 0 to 160"
-  expect drawn(tab, :player, 2) == "4 from 240 to 400"
-  expect drawn(tab, :jay, 2) == "4 from 1200 to 1360"
-  expect drawn(tab, :martin, 2) == "-3 from 2160 to 2320"
-  expect drawn(tab, :finch, 2) == "11 from 3120 to 3280"
+  expect count_all_notes(tab) == 8
+  expect in_words(notes_drawn(tab, :player)[0]) == "0 from 0 to 160"
+  expect in_words(notes_drawn(tab, :player)[1]) == "4 from 240 to 400"
+  expect in_words(notes_drawn(tab, :jay)[1]) == "4 from 1200 to 1360"
+  expect in_words(notes_drawn(tab, :martin)[1]) == "-3 from 2160 to 2320"
+  expect in_words(notes_drawn(tab, :finch)[1]) == "11 from 3120 to 3280"
 }
 
 test "a bird sings only during its own notes, and the coming beat is marked" {
@@ -47,7 +44,7 @@ test "a bird sings only during its own notes, and the coming beat is marked" {
 test "a finished round is shown whole, with each bird on the wire of its last note" {
   tab = open_page(address: "/#round=80-1-0-8-16-0_8-0-220-6-20-220_2-6-4")
   sky = tab.bounding_box(css(".sky"))
-  expect tab.count(css(".note")) == 4 + 3 + 2 + 1
+  expect count_all_notes(tab) == 4 + 3 + 2 + 1
   expect tab.bounding_boxes(css(".closing, .chord")).all(box => box.overlaps(sky))
 
   wires = tab.bounding_boxes(css(".wire"))
@@ -94,7 +91,7 @@ test "a held note is marked on every beat that it clashes on, and the preview on
   tab = open_page()
   tab.type("Voices enter", "1")
   tab.type("Jay's pitch", "A fourth higher")
-  expect tab.count(css(".note")) > 0 and marked_beats(tab).is_empty()
+  expect count_all_notes(tab) > 0 and marked_beats(tab).is_empty()
   tab.key_down("j")
   wait(beat * 6)
   tab.key_up("j")

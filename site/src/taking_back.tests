@@ -2,18 +2,18 @@
 import test_tabs { BrowserTab, becomes_true, css, wait }
 import ./ear { SilentSpeaker, heard, pitch_at, pitches }
 import ./link
-import ./player { beat, caption, colors, harsh_keys, marked_beats, open_page, play, warnings }
+import ./player {
+  beat, caption, colors, count_all_notes, harsh_keys, marked_beats, notes_drawn, open_page, play,
+  warnings,
+}
 import ./setup { Voice }
 import ./speaker { Speaker }
 
 with test_tabs, Speaker = SilentSpeaker {}
 
 // Returns the ticks at which each of a voice's notes starts and ends on the score.
-fn drawn(tab: BrowserTab, voice: Voice) -> List<Text> {
-  List.filled_by(tab.count(css(".{voice.name} .note")), i => {
-    note = css(".{voice.name} .note:nth-of-type({i + 1})")
-    ["x1", "x2"].filter_map(name => tab.attribute(note, name)).join(" to ")
-  })
+fn spans(tab: BrowserTab, voice: Voice) -> List<Text> {
+  notes_drawn(tab, voice).map(note => "{note.start} to {note.end}")
 }
 
 fn moment(tab: BrowserTab) -> Text? { tab.attribute(css(".now"), "x1") }
@@ -31,7 +31,7 @@ test "a note that's taken back leaves every voice, and the marks and colors foll
   slip(tab)
   tab.press("backspace")
   expect marked_beats(tab).is_empty()
-  expect Voice.all.map(voice => drawn(tab, voice))
+  expect Voice.all.map(voice => spans(tab, voice))
     == [["0 to 160"], ["960 to 1120"], ["1920 to 2080"], ["2880 to 3040"]]
   wait(beat * 5 / 2)
   expect tab.is_visible("Due on beat 9")
@@ -72,7 +72,7 @@ test "a held note falls silent when it's taken back, and letting go adds nothing
   tab.key_repeat("h")
   wait(beat * 3 / 2)
   tab.key_up("h")
-  expect drawn(tab, :player) == ["0 to 160"]
+  expect spans(tab, :player) == ["0 to 160"]
   wait(beat * 3 / 2)
   expect tab.is_visible("Due on beat 9")
   expect warnings(tab) == ["mi: sweet, Jay and Finch clash in 4 beats (4)"]
@@ -92,7 +92,7 @@ test "a note still ends where the one that was taken back began" {
   tab.key_up("g")
   wait(250ms)
   tab.click("Take back")
-  expect drawn(tab, :player) == ["0 to 240"]
+  expect spans(tab, :player) == ["0 to 240"]
 }
 
 test "a bird stops in the middle of a note that's taken back, or drops it just before it's due" {
@@ -112,11 +112,11 @@ test "a paused round stays paused where it was, through a reload and with no not
   tab.click("Pause")
   tab.click("Take back")
   tab.reload()
-  expect caption(tab) == "Paused." and moment(tab) == "480" and drawn(tab, :player) == ["0 to 160"]
+  expect caption(tab) == "Paused." and moment(tab) == "480" and spans(tab, :player) == ["0 to 160"]
   tab.click("Take back")
   for _ in 0..2 {
     wait(beat)
-    expect caption(tab) == "Paused." and moment(tab) == "480" and tab.count(css(".note")) == 0
+    expect caption(tab) == "Paused." and moment(tab) == "480" and count_all_notes(tab) == 0
     expect tab.is_disabled("Take back")
     tab.reload()
   }
@@ -128,23 +128,23 @@ test "the round that's kept loses the note at once" {
   tab.click("Pause")
   wait(5s)
   tab.click("Take back")
-  expect drawn(open_page(), :player) == ["0 to 160"]
+  expect spans(open_page(), :player) == ["0 to 160"]
 }
 
 test "there's nothing to take back on the first screen, or until she takes over the example" {
   tab = open_page()
-  first_screen = (tab.screen(), drawn(tab, :player))
+  first_screen = (tab.screen(), spans(tab, :player))
   tab.press("backspace")
-  expect tab.is_disabled("Take back") and (tab.screen(), drawn(tab, :player)) == first_screen
+  expect tab.is_disabled("Take back") and (tab.screen(), spans(tab, :player)) == first_screen
   tab.click("Hear an example")
   wait(1200ms)
-  example = drawn(tab, :player)
+  example = spans(tab, :player)
   tab.press("backspace")
-  expect tab.is_disabled("Take back") and drawn(tab, :player) == example
+  expect tab.is_disabled("Take back") and spans(tab, :player) == example
 
   play(tab, "l")
   for _ in 0..2 { tab.click("Take back") }
-  expect drawn(tab, :player) == ["0 to 210", "240 to 450"]
+  expect spans(tab, :player) == ["0 to 210", "240 to 450"]
 }
 
 fn phrase(tab: BrowserTab) -> Text { tab.texts(css(".phrase")).join("") }
@@ -156,9 +156,9 @@ fn expect_to_come_home(tab: BrowserTab) {
 }
 
 fn expect_nothing_to_take_back(tab: BrowserTab) {
-  before = drawn(tab, :player)
+  before = spans(tab, :player)
   tab.press("backspace")
-  expect tab.is_disabled("Take back") and drawn(tab, :player) == before
+  expect tab.is_disabled("Take back") and spans(tab, :player) == before
 }
 
 test "after Finish her slip goes and the phrase plays on, but a finished round can't be changed" {
@@ -178,7 +178,7 @@ test "after Finish her slip goes and the phrase plays on, but a finished round c
   round = link.decode(text) else panic("the link holds a round")
   expect round.melody.presses.filter(press => press.start < 6 * 240).map(press => press.key) == [0]
   opened = open_page(address: "/#round={text}")
-  expect phrase(opened) == offered and drawn(opened, :player) == drawn(tab, :player)
+  expect phrase(opened) == offered and spans(opened, :player) == spans(tab, :player)
   expect_nothing_to_take_back(opened)
 
   tab.click("Listen")
@@ -195,9 +195,9 @@ test "she can take a note back until the last chord begins, and never one of the
   tab.click("Finish")
   expect caption(tab).ends_with("on beat 7.")
   wait(beat * 4 - 100ms)
-  before = drawn(tab, :player)
+  before = spans(tab, :player)
   tab.click("Take back")
-  expect drawn(tab, :player) == before.filter(note => note != "240 to 400") and before.size == 6
+  expect spans(tab, :player) == before.filter(note => note != "240 to 400") and before.size == 6
   expect tab.is_enabled("Take back")
   wait(200ms)
   expect_nothing_to_take_back(tab)
@@ -214,11 +214,11 @@ test "the notes that stay when an ending is turned down are hers, even in the ex
   expect tab.is_disabled("Take back") == is_example
   wait(beat * 2)
   tab.click("Keep playing")
-  before = drawn(tab, :player)
+  before = spans(tab, :player)
   expect before.size > 1
   for left in reverse 0..before.size {
     tab.click("Take back")
-    expect drawn(tab, :player) == before[..left]
+    expect spans(tab, :player) == before[..left]
   }
 }
 
@@ -236,7 +236,7 @@ test "an ending that needed the note gives way to another, which comes home" {
   tab.press("backspace")
   expect caption(tab)
     == "Here's an ending, played for you. Everyone reaches the home chord on beat 18."
-  expect drawn(tab, :player)[..4] == ["0 to 160", "240 to 400", "960 to 1170", "1200 to 1320"]
+  expect spans(tab, :player)[..4] == ["0 to 160", "240 to 400", "960 to 1170", "1200 to 1320"]
   expect_to_come_home(tab)
   expect pitch_at(:jay, 4.75) is none and pitch_at(:finch, 10.75) is none
 }
@@ -249,12 +249,12 @@ test "a withdrawn phrase's notes aren't hers, even after a reload, and a pause i
   expect caption(tab) == "Paused." and moment(tab) == "1320"
   if each(true, false) { tab.reload() }
   for _ in 0..2 { tab.click("Take back") }
-  expect drawn(tab, :player)[..2] == ["960 to 1170", "1200 to 1320"]
+  expect spans(tab, :player)[..2] == ["960 to 1170", "1200 to 1320"]
   expect_nothing_to_take_back(tab)
 
   tab.click("Keep playing")
   tab.click("Take back")
-  expect drawn(tab, :player) == ["960 to 1170"]
+  expect spans(tab, :player) == ["960 to 1170"]
 }
 
 test "if no ending is left without the note, the page says so and the round goes on" {
@@ -282,7 +282,7 @@ test "a round that was kept before there was Take back still opens, and can have
   )
   tab.visit("/")
   tab.click("Take back")
-  expect caption(tab) == "Paused." and drawn(tab, :player) == ["0 to 160"]
+  expect caption(tab) == "Paused." and spans(tab, :player) == ["0 to 160"]
 }
 
 test "if the notes that stay from a withdrawn phrase will clash, the caption says so" {
@@ -321,7 +321,7 @@ test "a round that was kept just after an ending was withdrawn still knows which
   // Her la and do have scrolled off the score, but Finch's copies of them haven't.
   hers: List<Text> = ["2880 to 3048", "3086 to 3249"]
   for left in [2, 1, 0] {
-    expect drawn(tab, :finch)[..left + 1] == hers[..left] + ["3840 to 4050"]
+    expect spans(tab, :finch)[..left + 1] == hers[..left] + ["3840 to 4050"]
     expect caption(tab) == "Paused. In this ending, the birds will clash on the way."
     expect phrase(tab) == "do sol fa re la la do re do" and marked_beats(tab) == [17, 21]
     expect tab.is_disabled("Take back") == (left == 0)

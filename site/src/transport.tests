@@ -1,6 +1,6 @@
 import test_tabs { BrowserTab, becomes_true, css, in_row, wait }
 import ./ear { SilentSpeaker, heard, pitches }
-import ./player { beat, caption, marked_beats, open_page, play }
+import ./player { beat, caption, count_notes, marked_beats, open_page, play }
 import ./setup { Voice }
 import ./speaker { Speaker }
 
@@ -125,11 +125,11 @@ test "Start over clears the round, and can be undone for ten seconds" {
   wait(5s)
   expect heard(:jay).is_empty() and tab.is_disabled("Finish")
   tab.click("Undo")
-  expect tab.count(css(".player .note")) == 2 and caption(tab) == "Paused."
+  expect count_notes(tab) == 2 and caption(tab) == "Paused."
 
   tab.click("Start over")
   play(tab, "k")
-  expect tab.count(css(".player .note")) == 1 and tab.is_visible("Undo")
+  expect count_notes(tab) == 1 and tab.is_visible("Undo")
   wait(10s)
   expect not tab.is_visible("Undo")
 }
