@@ -1,7 +1,9 @@
 // The keys' colors, as the player meets them on the page. warning.tests has their warnings.
 import test_tabs { css, wait }
 import ./ear { SilentSpeaker, pitch_at }
-import ./player { beat, choose, colors, marked_beats, open_page, play, varied_setup }
+import ./player {
+  beat, choose, colors, marked_beats, open_page, play, row_of_letters, varied_setup,
+}
 import ./setup { Voice }
 import ./speaker { Speaker }
 
@@ -92,7 +94,7 @@ test "wherever she pauses, a tap on a key clashes just if the key says so, and o
   play(tab, "f j")
   wait(beat * tick / 240)
   tab.click("Pause")
-  for i, letter in "a s d f g h j k l ; '".words().list() {
+  for i, letter in row_of_letters {
     named =
       tab.texts(css(".count")).join("").cut_last(' ').1?.to_int() else panic("a beat is named")
     is_harsh = tab.texts(css(".key .color"))[i] == "harsh"

@@ -1,6 +1,6 @@
 import test_tabs { BrowserTab, css, in_row, wait }
 import ./ear { SilentSpeaker, heard }
-import ./player { beat, choose, colors, open_page, play, varied_setup }
+import ./player { beat, choose, colors, open_page, play, settings, setup_controls, varied_setup }
 import ./speaker { Speaker }
 
 with test_tabs, Speaker = SilentSpeaker {}
@@ -71,21 +71,15 @@ test "the metronome stays off after a reload" {
   expect not tab.is_checked("Metronome")
 }
 
-// Returns what each control shows: the tempo, the gap, the scale, and then two for each bird.
-fn settings(tab: BrowserTab) -> List<Text> {
-  ["Tempo", "Voices enter", "Scale"].map(label => tab.value(label)) + followers.flat_map(bird => {
-    [tab.value("{bird.label}'s pitch"), "{tab.is_checked(in_row(bird.label, "Upside down"))}"]
-  })
-}
-
-// Changes one control, which is numbered as in `settings`.
+// Changes one control, which is numbered as in `setup_controls`.
 fn change_control(tab: BrowserTab, control: Int) {
+  target = setup_controls()[control]
   match control {
-    0 => tab.type("Tempo", "50")
-    1 => tab.type("Voices enter", "6")
-    2 => tab.type("Scale", "Minor")
-    3 | 5 | 7 => tab.type("{followers[(control - 3) / 2].label}'s pitch", "A fourth lower")
-    else => tab.click(in_row(followers[(control - 3) / 2].label, "Upside down"))
+    0 => tab.type(target, "50")
+    1 => tab.type(target, "6")
+    2 => tab.type(target, "Minor")
+    4 | 6 | 8 => tab.type(target, "A fourth lower")
+    else => tab.click(target)
   }
 }
 
@@ -93,7 +87,7 @@ type Elsewhere = in_the_example | in_an_older_tab
 
 test "a control changes only its own part of the remembered setup, whatever the page was showing" {
   set_time_limit(120s)
-  control = each(0..9)
+  control = each(0..setup_controls().size)
   other_tab = open_page()
   tab = open_page()
   choose(tab, varied_setup(2))

@@ -1,6 +1,6 @@
 import test_tabs { BrowserTab, css, in_row, role, wait }
 import ./ear { SilentSpeaker, heard, pitches }
-import ./player { beat, caption, count_notes, open_page, play }
+import ./player { beat, caption, count_notes, open_page, play, settings, setup_controls }
 import ./speaker { Speaker }
 
 with test_tabs, Speaker = SilentSpeaker {}
@@ -98,16 +98,6 @@ test "Space after a click on Upside down pauses, unless she has come back to it 
   expect caption(tab) == "Paused." and tab.is_checked(switch)
   for key in ["tab", "shift+tab", "space"] { tab.press(key) }
   expect caption(tab) == "Paused." and not tab.is_checked(switch)
-}
-
-// In the order that Tab reaches them.
-fn setup_controls() -> List<Text> {
-  ["Tempo", "Voices enter", "Scale", "Metronome"]
-    + ["Jay", "Martin", "Finch"].flat_map(bird => ["{bird}'s pitch", in_row(bird, "Upside down")])
-}
-
-fn settings(tab: BrowserTab) -> (List<Text>, Int) {
-  (setup_controls().map(control => tab.value(control)), tab.count(css(".choices :checked")))
 }
 
 test "Enter and Space are shortcuts on every setup control, but for a switch or menu reached by Tab" {

@@ -1,13 +1,13 @@
 import test_tabs { css, wait }
 import ./ear { SilentSpeaker, heard, pitches }
-import ./player { beat, open_page, play }
+import ./player { beat, open_page, play, row_of_letters }
 import ./speaker { Speaker }
 
 with test_tabs, Speaker = SilentSpeaker {}
 
 test "the keyboard's middle row plays every key, from low sol to high do" {
   tab = open_page()
-  letters = "a s d f g h j k l ; '"
+  letters = row_of_letters.join(" ")
   play(tab, letters)
   expect pitches(:player) == [55, 57, 59, 60, 62, 64, 65, 67, 69, 71, 72]
   expect tab.texts(css(".key kbd")).join(" ") == letters.upper_ascii()

@@ -2,7 +2,9 @@
 import random
 import test_tabs { BoundingBox, BrowserTab, css, open_blank_tab, wait }
 import ./ear { SilentSpeaker, pitches }
-import ./player { beat, caption, close, count_notes, friends_link, offers, open_page, play }
+import ./player {
+  beat, caption, close, count_notes, friends_link, long_link, offers, open_page, play,
+}
 import ./speaker { Speaker }
 
 with test_tabs, Speaker = SilentSpeaker {}
@@ -161,7 +163,7 @@ fn bring_up(tab: BrowserTab, notice: Notice) -> Str {
       "as you left it"
     }
     :link_opened => {
-      tab.visit("/#round=80-1-1-8-16-0_8-96000-220-6-20-220_402-6-4")
+      tab.visit(long_link)
       "This link holds a round"
     }
     :link_copied => {

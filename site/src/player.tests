@@ -1,12 +1,21 @@
 // What the page tests do and see.
-import test_tabs { BrowserTab, css, in_row, open_tab, wait }
+import json
+import test_tabs { BrowserTab, TabStorageArea, css, in_row, open_tab, wait }
+import ./link
 import ./pitch { Scale }
+import ./round { Round }
 import ./setup { Setup, Shift, Transform, Voice, followers }
 
 // A beat, at the tempo that the page starts with.
 pub const beat = 750ms
 
 pub const friends_link = "/#round=80-1-1-8-16-0_8-0-220-6-20-220_2-6-4"
+
+// The same round, after 400 beats of silence.
+pub const long_link = "/#round=80-1-1-8-16-0_8-96000-220-6-20-220_402-6-4"
+
+// The computer's keys, from the one that plays low sol to the one that plays high do.
+pub const row_of_letters: List<Text> = "a s d f g h j k l ; '".words().map(letter => copy letter)
 
 // Ten frames a second keeps the tests quick, and shows that timing doesn't depend on frames.
 pub fn open_page(address: Str = "/") -> BrowserTab {
@@ -38,6 +47,20 @@ pub fn choose(tab: BrowserTab, setup: Setup) {
     switch = in_row(voice.label, "Upside down")
     if tab.is_checked(switch) != transform.is_upside_down { tab.click(switch) }
   }
+}
+
+// In the order that Tab reaches them.
+pub fn setup_controls() -> List<Text> {
+  ["Tempo", "Voices enter", "Scale", "Metronome"]
+    + ["Jay", "Martin", "Finch"].flat_map(bird => ["{bird}'s pitch", in_row(bird, "Upside down")])
+}
+
+// Returns what each of those controls shows.
+pub fn settings(tab: BrowserTab) -> List<Text> {
+  setup_controls().map(control => {
+    is_switch = tab.attribute(control, "type") == "checkbox"
+    if is_switch { "{tab.is_checked(control)}" } else { tab.value(control) }
+  })
 }
 
 // Plays one of the computer's keys on each beat, for two thirds of it.
@@ -125,6 +148,14 @@ pub fn offers(tab: BrowserTab) -> List<Text> {
 
 pub fn take_newest_offer(tab: BrowserTab) {
   tab.click(css(".toast:first-of-type button", text: "Undo"))
+}
+
+// The part of a kept round that the models read and write. It's kept apart from the page's `Kept`.
+pub data Stored { round: Text, now: Int }
+Stored is json.Json
+
+pub fn stored_round(tab: BrowserTab, area: TabStorageArea, key: Str) -> Round? {
+  link.from_text(json.decode<Stored>(try tab.stored(area, key)).round)
 }
 
 // A tab is hidden as it unloads, and by then it couldn't reach the fake speaker.

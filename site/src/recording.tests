@@ -1,5 +1,6 @@
 import math { tau }
 import test_tabs { becomes_true, css, open_tab }
+import ./player { friends_link, long_link }
 
 with test_tabs
 
@@ -25,7 +26,7 @@ fn strength(sound: [F64], hertz: F64) -> F64 {
 
 test "the synthesizer's own sound ends on the home chord, never clips, and then dies away" {
   set_time_limit(120s)
-  tab = open_tab("/#round=80-1-1-8-16-0_8-0-220-6-20-220_2-6-4")
+  tab = open_tab(friends_link)
   tab.click("Save sound")
   expect becomes_true(60s, () => tab.downloads().size == 1)
   file = tab.downloads()[0].body
@@ -46,7 +47,7 @@ test "the synthesizer's own sound ends on the home chord, never clips, and then 
 }
 
 test "a round that's too long to save says so" {
-  tab = open_tab("/#round=80-1-1-8-16-0_8-96000-220-6-20-220_402-6-4")
+  tab = open_tab(long_link)
   tab.click("Save sound")
   expect tab.has_text(css(".toast"), "over 5 minutes is too long to save")
     and tab.downloads().is_empty()

@@ -1,7 +1,7 @@
 import random
 import test_tabs { BrowserTab, css, wait }
 import ./ear { SilentSpeaker, heard, pitch_at }
-import ./player { beat, caption, choose, open_page, play, varied_setup }
+import ./player { beat, caption, choose, open_page, play, row_of_letters, varied_setup }
 import ./setup { Setup, Voice }
 
 with test_tabs, Speaker = SilentSpeaker {}
@@ -28,7 +28,7 @@ data Listener {
   elapsed: Duration = 0s,
 }
 
-fn letter(key: Key) -> Text { "a s d f g h j k l ; '".words().list()[key + 3] }
+fn letter(key: Key) -> Text { row_of_letters[key + 3] }
 
 fn Listener.let_go(edit self) {
   if @held.take() is some(key) { @tab.key_up(letter(key)) }

@@ -1,32 +1,30 @@
 import test_tabs { css, wait }
 import ./ear { SilentSpeaker, heard }
-import ./player { caption, marked_beats, open_page }
+import ./player { caption, friends_link, marked_beats, open_page }
 import ./speaker { Speaker }
 
 with test_tabs, Speaker = SilentSpeaker {}
 
-const address = "/#round=80-1-1-8-16-0_8-0-220-6-20-220_2-6-4"
-
 test "a link opens its round, which can be heard and passed on" {
-  tab = open_page(address: address)
+  tab = open_page(address: friends_link)
   expect caption(tab) == "Everyone came home together on beat 4. The round has no clash."
   tab.click("Copy link")
   expect tab.copied() is some(copied)
     and copied.starts_with("http")
-    and copied.ends_with(address.replace("=", "=n36_"))
+    and copied.ends_with(friends_link.replace("=", "=n36_"))
   tab.click("Listen")
   wait(6s)
   expect heard(:martin) == ["55 at 1.50", "stop at 2.19", "51 at 2.25", "stop at 4.50"]
 }
 
 test "a new round leaves the link and its setup behind" {
-  tab = open_page(address: address)
+  tab = open_page(address: friends_link)
   tab.click("New round")
   expect tab.address() == "/" and tab.is_visible("4 beats apart")
 }
 
 test "a broken link says so, and leaves the page ready to play" {
-  tab = open_page(address: address[..30])
+  tab = open_page(address: friends_link[..30])
   expect tab.has_text(css(".toast"), "couldn't be read")
   expect caption(tab).starts_with("Play any key")
 }

@@ -1,11 +1,9 @@
 // Uses two tabs in any order, and compares the kept round and the offers of Undo with a model
 // that's written from README.md.
-import json
 import random
 import test_tabs { BrowserTab, css, wait }
 import ./ear { SilentSpeaker }
-import ./link
-import ./player { caption, close, offers, open_page, take_newest_offer }
+import ./player { caption, close, friends_link, offers, open_page, stored_round, take_newest_offer }
 import ./speaker { Speaker }
 
 with test_tabs, Speaker = SilentSpeaker {}
@@ -110,7 +108,7 @@ fn Desk.make(edit self, move: Move) {
       @front.shown = none
     }
     :open_a_link if tune.is_hers => {
-      tab.visit("/#round=80-1-1-8-16-0_8-0-220-6-20-220_2-6-4")
+      tab.visit(friends_link)
       tab.click(css(".toast:first-of-type [aria-label=Dismiss]"))
       @offer(before)
       @front.shown = Tune { notes: [1, 2], tempo: 80, phrase: ["me", "do"], is_hers: false }
@@ -128,13 +126,9 @@ fn Desk.make(edit self, move: Move) {
   }
 }
 
-data Stored { round: Text }
-Stored is json.Json
-
 // A crash could come at any moment, so this reads what's stored without warning either tab.
 fn Desk.check(self) {
-  text = @front.tab.stored(:local, "latest round") else `{"round":""}`
-  stored = link.from_text(json.decode<Stored>(text).round)
+  stored = stored_round(@front.tab, :local, "latest round")
   expect stored.map(round => (round.melody.presses.size, Int(round.setup.tempo)))
     == @kept.map(tune => (tune.size(), tune.tempo))
   expect offers(@front.tab).map(offer => offer.words().list().filter_map(word => word.to_int())[0])

@@ -8,16 +8,13 @@ import ./leftovers { Leftovers }
 import ./link
 import ./melody { Melody, Press }
 import ./performance { Performance }
-import ./player { beat, caption, play }
+import ./player { Stored, beat, caption, play, stored_round }
 import ./round { Round }
 import ./search { find_ending }
 import ./setup { Setup, Shift, Transform }
 import ./speaker { Speaker }
 
 with test_tabs, Speaker = SilentSpeaker {}
-
-data Stored { round: Text, now: Int }
-Stored is json.Json
 
 // Returns the starts of the phrase's notes that stay, if going from one round to the next withdrew
 // it.
@@ -65,8 +62,7 @@ fn draw(edit dice: random.Rng, leaves_a_clash: Bool, has_another: Bool) -> Store
 }
 
 fn round_in(tab: BrowserTab) -> Round {
-  text = tab.stored(:session, "round") else panic("the round is kept")
-  link.from_text(json.decode<Stored>(text).round) else panic("a kept round can be read")
+  stored_round(tab, :session, "round") else panic("the round is kept, and can be read")
 }
 
 type Move = take_back | pause_or_resume | reload | keep_playing | play | arrange | finish | listen
