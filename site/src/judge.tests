@@ -1,12 +1,7 @@
-// Judges clashes and endings as README.md describes them, without asking the round, and holds the
-// search to that.
-import random
-import ./clash { is_smooth }
-import ./melody { Melody, Press }
-import ./pitch { Scale }
-import ./round { Round }
-import ./search { find_ending }
-import ./setup { Gap, Setup, Shift, Transform }
+// Judges clashes and endings as README.md describes them, without asking the round. Other tests
+// hold the page's rules and its search to this.
+import ./melody { Press }
+import ./setup { Setup }
 
 // Voices are numbered from 0, which is the player.
 fn step_sung(setup: Setup, place: Int, key: Int) -> Int {
@@ -50,7 +45,7 @@ pub fn clashing(setup: Setup, presses: [Press], last: Int?, beat: Int) -> List<(
 }
 
 // `presses` includes the phrase, which runs from the beat `first` to the beat `last`.
-fn is_good(setup: Setup, presses: [Press], first: Int, last: Int) -> Bool {
+pub fn is_good(setup: Setup, presses: [Press], first: Int, last: Int) -> Bool {
   var chord = Set<Int>()
   for place in 0..4 {
     beat = last - place * setup.gap
@@ -75,7 +70,7 @@ pub fn spares_the_phrase(setup: Setup, presses: [Press], first: Int, last: Int) 
 }
 
 // Tries each key for the last note of the voice at `place`, and of those that are ahead of it.
-fn can_end(
+pub fn can_end(
   setup: Setup,
   presses: [Press],
   first: Int,
@@ -103,7 +98,7 @@ fn can_end(
 }
 
 // Whether a phrase has a rest that a key could take, and leave it a smooth ending.
-fn could_fill_a_rest(setup: Setup, presses: [Press], first: Int, last: Int) -> Bool {
+pub fn could_fill_a_rest(setup: Setup, presses: [Press], first: Int, last: Int) -> Bool {
   for beat in first..=last {
     start = beat * 240
     if presses.any(press => press.start == start) { continue }
@@ -116,69 +111,4 @@ fn could_fill_a_rest(setup: Setup, presses: [Press], first: Int, last: Int) -> B
   }
 
   false
-}
-
-fn improvised(edit dice: random.Rng, gap: Gap) -> (Setup, Melody) {
-  birds = List.filled_by(3, _ => {
-    Transform { shift: Shift.all[dice.below(9)], is_upside_down: dice.below(2) == 0 }
-  })
-
-  scale = Scale.all[dice.below(4)]
-  setup = Setup { gap, scale, jay: birds[0], martin: birds[1], finch: birds[2] }
-  var melody = Melody()
-  for _ in 0..dice.below(60) {
-    start = melody.end() + [0, 1, 30, 200][dice.below(4)]
-    end = start + 1 + dice.below([5, 120, 300, 900][dice.below(4)])
-    melody.play(Press { key: dice.below(11) - 3, start, end })
-  }
-
-  (setup, melody)
-}
-
-test "the search finds a good ending just when there is one, at every gap" {
-  set_time_limit(120s)
-  gap = each(1..9)
-  var dice = random.new(u64(gap)), failures = 0
-  for _ in 0..20 {
-    (setup, melody) = improvised(edit dice, gap)
-    now = melody.end() + dice.below(300)
-    first = (now + 60) / 240 + 1
-    var round = Round(setup, melody: melody)
-    if find_ending(round, now) is some(ending) {
-      expect round.end_with(ending)
-      expect is_good(setup, round.melody.presses, first, first + ending.phrase.size - 1)
-    } else {
-      failures += 1
-      for last in first..first + 16 { expect not can_end(setup, melody.presses, first, last, 3) }
-    }
-  }
-
-  // The wide gaps have to try both answers.
-  expect gap < 6 or 0 < failures < 20
-}
-
-test "the search finds a smooth ending just when there is one, and rests only where it must" {
-  set_time_limit(180s)
-  gap = each(1..9)
-  var dice = random.new(u64(100 + gap)), rough = 0
-  for _ in 0..120 {
-    (setup, melody) = improvised(edit dice, gap)
-    var round = Round(setup, melody: melody)
-    ending = find_ending(round, melody.end()) else continue
-    expect round.end_with(ending)
-    first = Int(ending.first_beat)
-    is_spared = spares_the_phrase(setup, round.melody.presses, first, ending.last_beat())
-    expect is_smooth(round, ending) == is_spared
-    if is_spared {
-      expect not could_fill_a_rest(setup, round.melody.presses, first, ending.last_beat())
-    } else {
-      rough += 1
-      for last in first..first + 16 {
-        expect not can_end(setup, melody.presses, first, last, 3, smoothly: true)
-      }
-    }
-  }
-
-  // Few rounds have only rough endings, so make sure that some were tried.
-  expect gap is not 5 | 7 or 0 < rough < 20
 }

@@ -1,7 +1,9 @@
-import ./judge { clashing, spares_the_phrase }
+import random
+import ./clash { is_smooth }
+import ./judge { can_end, clashing, could_fill_a_rest, is_good, spares_the_phrase }
 import ./melody { Melody, Press }
 import ./setup { Setup, Transform }
-import ./tunes { Gesture, ragged_tune, tune }
+import ./tunes { Gesture, improvised, ragged_tune, tune }
 
 // Asks the round itself about every phrase that has notes only where the last chord needs them.
 fn has_ending(round: Round, first_beat: Size) -> Bool {
@@ -38,6 +40,54 @@ test "the search finds an ending that the round accepts, unless there's none" (
   } else {
     expect not has_ending(round, beat_of(now) + 1)
   }
+}
+
+test "the search finds a good ending just when there is one, at every gap" {
+  set_time_limit(120s)
+  gap = each(1..9)
+  var dice = random.new(u64(gap)), failures = 0
+  for _ in 0..20 {
+    (setup, melody) = improvised(edit dice, gap)
+    now = melody.end() + dice.below(300)
+    first = (now + 60) / 240 + 1
+    var round = Round(setup, melody: melody)
+    if find_ending(round, now) is some(ending) {
+      expect round.end_with(ending)
+      expect is_good(setup, round.melody.presses, first, first + ending.phrase.size - 1)
+    } else {
+      failures += 1
+      for last in first..first + 16 { expect not can_end(setup, melody.presses, first, last, 3) }
+    }
+  }
+
+  // The wide gaps have to try both answers.
+  expect gap < 6 or 0 < failures < 20
+}
+
+test "the search finds a smooth ending just when there is one, and rests only where it must" {
+  set_time_limit(180s)
+  gap = each(1..9)
+  var dice = random.new(u64(100 + gap)), rough = 0
+  for _ in 0..120 {
+    (setup, melody) = improvised(edit dice, gap)
+    var round = Round(setup, melody: melody)
+    ending = find_ending(round, melody.end()) else continue
+    expect round.end_with(ending)
+    first = Int(ending.first_beat)
+    is_spared = spares_the_phrase(setup, round.melody.presses, first, ending.last_beat())
+    expect is_smooth(round, ending) == is_spared
+    if is_spared {
+      expect not could_fill_a_rest(setup, round.melody.presses, first, ending.last_beat())
+    } else {
+      rough += 1
+      for last in first..first + 16 {
+        expect not can_end(setup, melody.presses, first, last, 3, smoothly: true)
+      }
+    }
+  }
+
+  // Few rounds have only rough endings, so make sure that some were tried.
+  expect gap is not 5 | 7 or 0 < rough < 20
 }
 
 test "given room, the phrase has no rests and ends on do, over do in the bass" {
