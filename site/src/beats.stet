@@ -24,25 +24,15 @@ pub fn coming_beat(now: Int) -> Int {
   (now - leeway).floor_div(ticks_per_beat) + 1
 }
 
-// This is `is_due` for proofs, whose numbers can't overflow.
+// This is `is_due` for proofs, whose numbers can't overflow. A note is due on the beat that it
+// starts in, which runs from a quarter of a beat early (60 ticks) to three quarters late (180), and
+// on any later beat that it's held more than a quarter of the way into.
 pub spec fn falls_on(note: Note, beat: Int) -> Bool {
   note.start < beat * 240 + 180 and (note.start >= beat * 240 - 60 or note.end > beat * 240 + 60)
 }
 
 pub fn is_due(note: Note, beat: Int) -> Bool {
   claim result == falls_on(note, beat)
-
-  // However short a note is, it's due on any beat whose middle half it touches.
-  claim if note.start < beat * 240 + 180 and note.end > beat * 240 + 60 { result }
-
-  // So is a tap that's a little early or late.
-  claim if -60 <= note.start - beat * 240 <= 60 { result }
-
-  // A note is never due before the beat that it starts in.
-  claim if note.start >= beat * 240 + 180 { not result }
-
-  // Nor is it due on a later beat, unless it's held more than a quarter of the way into it.
-  claim if note.start < beat * 240 - 60 and note.end <= beat * 240 + 60 { not result }
 
   first = beat_of(note.start)
   first == beat or (first < beat and note.end > just_after(beat))

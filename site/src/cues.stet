@@ -13,17 +13,8 @@ spec fn start_and_stop(note: Note, from: Int, to: Int) -> [Cue] {
 
 // Returns the cues from the tick `from` until just before `to`.
 pub fn cues_between(notes: [Note], from: Int, to: Int) -> List<Cue> {
-  claim every note in notes {
-    if from <= note.start < to { result.has(Cue { at: note.start, step: note.step }) }
-  }
-
-  claim every note in notes {
-    if from <= note.end < to { result.has(Cue { at: note.end, step: none }) }
-  }
-
-  claim every cue in result { from <= cue.at < to }
-
-  // Each comes once, and in order, so that one note's stop never follows the next one's start.
+  // Each start and stop in that time comes once, and nothing else does. They're in order, so one
+  // note's stop never follows the next one's start.
   claim result == notes.flat_map(note => start_and_stop(note, from, to))
 
   var cues = List<Cue>()
