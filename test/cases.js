@@ -21,7 +21,7 @@ const cases = {
     ]);
   },
 
-  async "a pause silences a bird, and takes back the note that it had been sent"() {
+  async "a pause silences a bird, and cancels the note that it had been sent"() {
     click("Metronome");
     await play("f", 0, 0.4);
     await play("k", 0.6, 0.9);

@@ -1,4 +1,6 @@
 // Says which beats a note belongs to, though nobody plays exactly on time.
+//
+// A claim's 240 is a beat, in ticks. melody.stet says why claims write such numbers out.
 import ./canon { Note }
 import ./melody { ticks_per_beat }
 

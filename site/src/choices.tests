@@ -32,7 +32,7 @@ test "a change in mid-round recolors the keys at once, and changes what's sung" 
   tab.type("Jay's pitch", "A fourth higher")
   expect colors(tab) == "sweet sweet harsh sweet tense sweet harsh"
 
-  // The do had been sent already, so it has to be taken back.
+  // The do had been sent already, so a hush has to cancel it.
   expect heard(:jay) == ["65 at 3.00"]
 }
 

@@ -1,5 +1,7 @@
 // Finds where two voices of a round meet harshly. It reads the parts as they're sung, so a note
 // that an ending leaves out is in no clash.
+//
+// A claim's 240 is a beat, in ticks. melody.stet says why claims write such numbers out.
 import ./beats { beat_of, falls_on, last_beat_of }
 import ./canon { Note }
 import ./ending { Ending }

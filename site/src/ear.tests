@@ -27,7 +27,7 @@ fn sent_to(voice: Voice) -> List<Change> {
   (sung + hushes).sorted_by(change => change.order)
 }
 
-// A hush takes back what hasn't happened yet, and isn't heard itself if a note follows at once.
+// A hush cancels what hasn't happened yet, and isn't heard itself if a note follows at once.
 fn audible(voice: Voice) -> List<Change> {
   var changes = List<Change>()
   for change in sent_to(voice) {

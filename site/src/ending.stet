@@ -1,5 +1,7 @@
 // What makes an ending. As when people sing a round, it ends on a signal: on the last beat each
 // voice holds whichever note it has reached, and then they all stop together.
+//
+// A claim's 240 is a beat, in ticks. melody.stet says why claims write such numbers out.
 import ./beats { is_due, just_after }
 import ./canon { Note, part }
 import ./harmony { key_color }

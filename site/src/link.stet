@@ -1,6 +1,9 @@
 // Writes a round as text, for a link or to be kept, and reads it back. The text has three lists of
-// numbers: the setup, the notes that were played, and the ending. Links outlive the page's
-// versions, so a new scale or shift mustn't change the numbers of the old ones.
+// numbers: the setup, the notes that were played, and the ending. A link begins with the length of
+// that text, as in "n36_", so that a cut shows. A kept round and an older link have no length.
+//
+// Links outlive the page's versions, so a new scale or shift mustn't change the numbers of the old
+// ones.
 import ./ending { Ending }
 import ./melody { Melody, Press }
 import ./pitch { Key, Scale, lowest_key }

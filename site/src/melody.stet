@@ -2,6 +2,10 @@
 import ./pitch { Key, Step }
 
 // Time is counted in ticks, so that it doesn't depend on the tempo. A tick is a few milliseconds.
+//
+// Claims write times as plain numbers: 240 for a beat, 60 for a quarter of one, 180 for three
+// quarters, and 210 for a beat less a breath. If they used the code's constants, a slip in one
+// would change a claim along with its code, and the proof would still pass.
 pub const ticks_per_beat = 240
 
 // The silence that the page leaves after a note of its own, so that a repeated note can be heard.

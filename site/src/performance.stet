@@ -1,5 +1,7 @@
 // A round as it's being played: how far it has got, which key is down, and which sounds have been
 // sent to the synthesizer already. This file records her keys and moves time on.
+//
+// A claim's 240 is a beat, in ticks. melody.stet says why claims write such numbers out.
 import ./beats { just_after }
 import ./canon
 import ./cues { Cue, cues_between, sounding }

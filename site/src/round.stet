@@ -1,4 +1,6 @@
 // A whole round. Everything that the page sounds or draws comes from `Round.part`.
+//
+// A claim's 240 is a beat, in ticks. melody.stet says why claims write such numbers out.
 import ./beats { is_due, just_after }
 import ./canon { Note, echoes }
 import ./ending { Ending, longest_phrase }

@@ -2,6 +2,8 @@
 // the last chord, for every length of phrase, and then fills the beats between those with a tune.
 // A beat can always be left as a rest, and a rest is in no clash, so it's the first stage that
 // decides if there's an ending, and if there's a smooth one.
+//
+// A claim's 240 is a beat, in ticks. melody.stet says why claims write such numbers out.
 import ./beats { beat_of }
 import ./ending { Ending, is_home_chord, longest_phrase }
 import ./pitch { Key, Step, degree, highest_key, is_in_home_chord, lowest_key }
