@@ -49,6 +49,8 @@ pub fn key_warning(setup: Setup, melody: Melody, key: Key, beat: Int) -> Warning
     }
   }
 
+  // The loop has added up the furthest beat that the claim asks about, so that fits in an Int.
+  prove beat + 2 * setup.gap <= Int.max_value()
   none
 }
 
